@@ -1,0 +1,6 @@
+// Cars for the tests of the rules.
+import ./cars { Car, Miles, Price, Year }
+
+pub fn finch(id: Int, year: Year = 2020, miles: Miles = 60_000, price: Price = 10_000) -> Car {
+  Car { id, model: :finch, year, miles, price }
+}

@@ -1,0 +1,33 @@
+// Which cars a car is compared with.
+import ./cars { Car }
+
+pub const max_years_apart = 3
+pub const max_miles_apart = 30_000
+pub const max_comparables = 12
+
+// In ranking likeness, a year counts for as much as a year's usual driving.
+const miles_per_year = 12_000
+
+pub fn is_comparable(car: Car, other: Car) -> Bool {
+  other.model == car.model
+    and other.id != car.id
+    and other.damage.is_serious == car.damage.is_serious
+    and (other.year - car.year).abs() <= max_years_apart
+    and (other.miles - car.miles).abs() <= max_miles_apart
+}
+
+fn distance(car: Car, other: Car) -> Int {
+  (other.year - car.year).abs() * miles_per_year + (other.miles - car.miles).abs()
+}
+
+// Returns the cars that are most like this one, closest first. Ties keep the market's order.
+pub fn comparables(car: Car, market: [Car]) -> List<Car> {
+  claim every other in result { market.has(other) and is_comparable(car, other) }
+  claim result.size == min(max_comparables, market.count(other => is_comparable(car, other)))
+  claim every i in 1..result.size { distance(car, result[i - 1]) <= distance(car, result[i]) }
+
+  var similar = market.filter(other => is_comparable(car, other))
+  similar.sort_by(other => distance(car, other))
+  similar.truncate(max_comparables)
+  similar
+}

@@ -1,0 +1,47 @@
+import ./samples { finch }
+
+fn ids_like(car: Car, market: [Car]) -> List<Int> {
+  comparables(car, market).map(other => other.id)
+}
+
+test "a car is compared with its twin, but not with itself" {
+  expect ids_like(finch(1), [finch(1), finch(2)]) == [2]
+}
+
+test "an empty market has no comparables" { expect ids_like(finch(1), []).is_empty() }
+
+test "another model isn't comparable, even with the same body" {
+  expect ids_like(finch(1), [Car { ..finch(2), model: :pip }, finch(3)]) == [3]
+}
+
+test "three years and 30,000 miles apart are the limits, both ways" {
+  years = [finch(2, year: 2016), finch(3, year: 2017), finch(4, year: 2023), finch(5, year: 2024)]
+  expect ids_like(finch(1), years) == [3, 4]
+  miles = [
+    finch(2, miles: 29_999),
+    finch(3, miles: 30_000),
+    finch(4, miles: 90_000),
+    finch(5, miles: 90_001),
+  ]
+  expect ids_like(finch(1), miles) == [3, 4]
+}
+
+test "seriously damaged cars are compared only with each other" {
+  market = [
+    finch(1),
+    Car { ..finch(2), damage: :cosmetic },
+    Car { ..finch(3), damage: :structural },
+    Car { ..finch(4), damage: :flood },
+  ]
+  expect market.map(car => ids_like(car, market)) == [[2], [1], [4], [3]]
+}
+
+test "a year apart is as far as 12,000 miles apart" {
+  market = [finch(2, miles: 72_001), finch(3, year: 2019), finch(4, miles: 48_001)]
+  expect ids_like(finch(1), market) == [4, 3, 2]
+}
+
+test "only the twelve closest are kept" {
+  market = List.filled_by(20, i => finch(i + 1, miles: 80_000 - 1000 * i))
+  expect ids_like(finch(99), market) == [20, 19, 18, 17, 16, 15, 14, 13, 12, 11, 10, 9]
+}
