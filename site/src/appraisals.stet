@@ -1,0 +1,59 @@
+// A car's usual price, together with the comparisons behind it.
+import ./cars { Car }
+import ./comparisons { Comparison, average, compare }
+import ./similarity { comparables }
+import ./verdicts { Estimate }
+
+pub const min_comparisons = 5
+
+// Only this file can make an Appraisal, so these claims hold for each one that the page shows.
+pub type Appraisal {
+  pub readonly car: Car,
+  pub readonly comparisons: List<Comparison>,
+  pub readonly estimate: Estimate?,
+}
+  // A car is never among its own comparisons.
+  claim every other in @comparisons { other.car.id != @car.id }
+  // Cars with serious damage are compared only with each other.
+  claim every other in @comparisons {
+    (other.car.damage is :structural | :flood) == (@car.damage is :structural | :flood)
+  }
+  // There's no verdict with too few comparisons, and there's always one with enough.
+  claim (@estimate is none) == (@comparisons.count(other => not other.is_struck) < 5)
+
+// `struck` has the ids of the comparisons that the buyer has struck out. They aren't replaced,
+// since the next car in line would be less alike than any of them.
+pub fn appraise(car: Car, market: [Car], struck: [Int]) -> Appraisal {
+  claim result.car == car
+  claim result.comparisons.map(other => other.car) == comparables(car, market)
+  claim every other in result.comparisons { other.is_struck == struck.has(other.car.id) }
+
+  // The usual price is the mean of the adjusted prices that aren't struck out, to the nearest
+  // dollar.
+  claim if result.estimate is some(estimate) {
+    kept = result.comparisons.filter(other => not other.is_struck)
+    total = kept.sum(other => other.car.price + other.for_year + other.for_miles)
+    estimate.asking == car.price and 2 * (estimate.usual * kept.size - total).abs() <= kept.size
+  }
+
+  compared = comparables(car, market).map(other => compare(car, other, struck.has(other.id)))
+  Appraisal {
+    car,
+    estimate: estimate_from(car, prices_that_count(compared)),
+    comparisons: compared,
+  }
+}
+
+fn prices_that_count(compared: [Comparison]) -> List<Int> {
+  compared.filter(other => not other.is_struck).map(other => other.adjusted())
+}
+
+fn estimate_from(car: Car, prices: [Int]) -> Estimate? {
+  if prices.size < min_comparisons { return none }
+  Estimate { asking: car.price, usual: average(prices) }
+}
+
+// The adjusted prices of the comparisons that aren't struck out.
+pub fn Appraisal.prices(self) -> List<Int> { prices_that_count(@comparisons) }
+
+pub fn Appraisal.struck_count(self) -> Int { @comparisons.count(other => other.is_struck) }

@@ -1,0 +1,39 @@
+import ./samples { finch, finches }
+
+const seven = finches([7000, 9000, 9500, 10_000, 10_500, 11_000, 16_000])
+
+fn usual_of_first(market: [Car], struck: [Int] = []) -> Int? {
+  (try appraise(market[0], market, struck).estimate).usual
+}
+
+test "the usual price averages the other cars, and leaves out the car's own price" {
+  expect usual_of_first(seven) == 11_000
+}
+
+test "a struck comparison stays in the list, and stops counting" {
+  appraisal = appraise(seven[0], seven, [7])
+  expect (appraisal.comparisons.size, appraisal.struck_count()) == (6, 1)
+  expect appraisal.estimate == Estimate { asking: 7000, usual: 10_000 }
+}
+
+test "four comparisons are too few, whether the rest are missing or struck out" {
+  expect usual_of_first(seven[..6]) == 10_000
+  expect usual_of_first(seven[..5]) is none
+  expect usual_of_first(seven, [6, 7]) is none
+  expect usual_of_first(seven, [2, 3, 4, 5, 6, 7]) is none
+}
+
+test "strikes that are repeated or name other cars do no harm" {
+  expect usual_of_first(seven, [7, 1, 7, 99]) == 10_000
+}
+
+test "a struck comparison isn't replaced by the thirteenth closest" {
+  market = finches(List.filled(13, 10_000)) + [finch(14, miles: 61_000, price: 50_000)]
+  expect usual_of_first(market, [2]) == 10_000
+}
+
+test "a wreck neither lowers its neighbors' usual price nor looks like a bargain beside them" {
+  wreck = Car { ..finch(8, price: 2000), damage: :flood }
+  expect usual_of_first(seven + [wreck]) == 11_000
+  expect appraise(wreck, seven + [wreck], []).estimate is none
+}
