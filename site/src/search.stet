@@ -1,0 +1,93 @@
+// Filters and ranks cars. They're appraised first, against the whole market, so that a filter can
+// only choose among finished appraisals.
+import ./appraisals { Appraisal, appraise }
+import ./cars { Car }
+import ./models { Body, Model }
+import ./strikes { Strikes }
+
+pub table DamageChoice | label: Str {
+  include              | "Include"
+  hide                 | "Hide"
+  only                 | "Only"
+}
+
+// Each limit is inclusive. With no `bodies`, any body will do.
+pub data Filters {
+  bodies: List<Body> = [],
+  model: Model? = none,
+  max_age: Int? = none,
+  max_miles: Int? = none,
+  budget: Int? = none,
+  damage: DamageChoice = :include,
+}
+
+pub table Order | label: Str {
+  percent       | "Furthest below usual (%)"
+  dollars       | "Furthest below usual ($)"
+  price         | "Lowest price"
+  age           | "Newest"
+  miles         | "Fewest miles"
+}
+
+pub fn Filters.allows(self, car: Car) -> Bool {
+  (@bodies.is_empty() or @bodies.has(car.model.body))
+    and (@model is none or @model == car.model)
+    and is_within(car.age(), @max_age)
+    and is_within(car.miles, @max_miles)
+    and is_within(car.price, @budget)
+    and (@damage is :include or car.damage.is_serious == (@damage is :only))
+}
+
+fn is_within(amount: Int, limit: Int?) -> Bool {
+  most = limit else return true
+  amount <= most
+}
+
+pub fn appraise_all(market: [Car], strikes: Strikes) -> List<Appraisal> {
+  market.map(car => appraise(car, market, strikes.for_car(car.id)))
+}
+
+pub fn find(appraised: [Appraisal], filters: Filters, order: Order) -> List<Appraisal> {
+  claim is_permutation(result, appraised.filter(found => filters.allows(found.car)))
+  claim every i in 1..result.size { may_precede(result[i - 1], result[i], order) }
+
+  var matches = appraised.filter(found => filters.allows(found.car))
+  matches.sort_by(found => rank(found, order))
+  matches
+}
+
+// Lower ranks come first, and ties keep the market's order.
+fn rank(found: Appraisal, order: Order) -> Int {
+  last = Int.max_value()
+  match order {
+    :percent => found.estimate.map(it => -(it.saving() * 1_000_000 / it.usual)) else last
+    :dollars => found.estimate.map(it => -it.saving()) else last
+    :price => found.car.price
+    :age => found.car.age()
+    :miles => found.car.miles
+  }
+}
+
+// What each order promises. By gap, cars with no verdict come after even the dearest that has one.
+spec fn may_precede(first: Appraisal, second: Appraisal, order: Order) -> Bool {
+  if order is :price { return first.car.price <= second.car.price }
+  if order is :age { return first.car.year >= second.car.year }
+  if order is :miles { return first.car.miles <= second.car.miles }
+  b = second.estimate else return true
+  a = first.estimate else return false
+  if order is :dollars { return a.usual - a.asking >= b.usual - b.asking }
+  (a.usual - a.asking) * 1_000_000 / a.usual >= (b.usual - b.asking) * 1_000_000 / b.usual
+}
+
+// Whatever the filters and the order, a car that's found has the appraisal that the whole market
+// gives it.
+pub proof fn filters_never_alter_an_estimate(
+  market: [Car],
+  strikes: Strikes,
+  filters: Filters,
+  order: Order,
+) {
+  claim every found in find(appraise_all(market, strikes), filters, order) {
+    found == appraise(found.car, market, strikes.for_car(found.car.id))
+  }
+}
