@@ -32,7 +32,7 @@ pub table Remark | label: Str                | is_drawback: Bool {
   must_sell      | "Moving, must sell"       | false
   customized     | "Custom wheels and audio" | false
   ex_rental      | "Former rental"           | true
-  needs_work     | "Needs engine work"       | true
+  needs_work     | "Needs a clutch"          | true
 }
 
 pub table Paint | color: Literal {

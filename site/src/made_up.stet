@@ -55,7 +55,7 @@ fn make_car(edit rng: Rng, id: Int, models: [Model]) -> Car {
     paint,
   }
 
-  Car { ..when_new, price: asking_price(when_new, whim: 100 + spread(edit rng, 11)) }
+  Car { ..when_new, price: asking_price(when_new, whim: 100 + spread(edit rng, 15)) }
 }
 
 // A number from -reach to reach, which is likelier to be near 0.
@@ -116,9 +116,9 @@ table damage_percent(damage: Damage) -> Int {
 
 table remark_percent(remark: Remark?) -> Int {
   some(:one_owner) or some(:serviced) => 102
-  some(:must_sell)                    => 89
+  some(:must_sell)                    => 87
   some(:customized)                   => 122
   some(:ex_rental)                    => 94
-  some(:needs_work)                   => 82
+  some(:needs_work)                   => 88
   none                                => 100
 }

@@ -1,0 +1,47 @@
+// The figures here were worked out from the raw listings, apart from the page's code.
+import test_tabs { css, open_tab }
+
+with test_tabs
+
+test "the first screen ranks cars by how far they fall below their usual price" {
+  tab = open_tab("/")
+  expect tab.texts(css("#result-count")) == ["2,000 cars"]
+  expect tab.texts(css(".car h3"))[..3]
+    == ["2021 Arlo Pip", "2017 Norvik Tind", "2020 Kessa Osprey"]
+  expect tab.texts(css(".car .facts"))[0] == "77,066 mi · Base · Hatchback"
+  expect tab.texts(css(".car .asking"))[0] == "$7,300"
+  expect tab.texts(css(".car .verdict"))[0] == "Great price"
+  expect tab.texts(css(".car .gap"))[0] == "$2,922 (29%) below the usual $10,222"
+  expect tab.texts(css(".car .basis"))[0] == "Against 12 similar cars"
+
+  // The strip has three units to a percent.
+  expect tab.attribute(css(".car:first-child .span"), "d") == "M0 0H-85"
+}
+
+test "a damaged car's card says so, and what it was compared with" {
+  tab = open_tab("/")
+  expect tab.texts(css(".car:nth-child(7) .badge")) == ["Flood damage", "Moving, must sell"]
+  expect tab.texts(css(".car:nth-child(7) .basis")) == ["Against 6 similar damaged cars"]
+  expect tab.count(css(".car:nth-child(7) .other")) == 6
+}
+
+test "the next page carries on, and a new order starts from the first page" {
+  tab = open_tab("/")
+  tab.click("Next page")
+  expect tab.texts(css(".car .gap"))[0] == "$3,220 (19%) below the usual $16,520"
+  tab.type("Sort by", "dollars")
+  expect tab.texts(css(".car .gap"))[0] == "$6,972 (18%) below the usual $37,922"
+}
+
+test "the cheapest car of all has too few like it for a verdict" {
+  tab = open_tab("/?sort=price")
+  expect tab.texts(css(".car .asking"))[0] == "$2,750"
+  expect tab.texts(css(".car .verdict"))[0] == "No verdict"
+  expect tab.texts(css(".car .gap"))[0] == "Only 3 similar cars listed. A verdict needs 5."
+  expect tab.count(css(".car:first-child .strip")) == 0
+}
+
+test "a page number that's out of range shows the nearest page" {
+  expect open_tab("/?page=999").texts(css(".car .verdict")) == List.filled(8, "No verdict")
+  expect open_tab("/?page=-3").texts(css(".car .asking"))[0] == "$7,300"
+}

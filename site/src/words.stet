@@ -1,0 +1,31 @@
+// How figures and verdicts are put into words.
+import ./appraisals { Appraisal, min_comparisons }
+import ./verdicts { Estimate }
+
+pub fn dollars(amount: Int) -> Text { "${amount.with_commas()}" }
+
+pub fn miles(count: Int) -> Text { "{count.with_commas()} mi" }
+
+// As in "$1,200 (9%) below".
+pub fn gap(estimate: Estimate) -> Text {
+  saving = estimate.saving()
+  if saving == 0 { return "Exactly" }
+  side = if saving > 0 { "below" } else { "above" }
+  "{dollars(saving.abs())} ({estimate.percent_below().abs()}%) {side}"
+}
+
+pub fn why_no_verdict(appraisal: Appraisal) -> Text {
+  count = appraisal.prices().size
+  cars = if count == 0 {
+    "No similar cars"
+  } else {
+    "Only {count.with_noun("similar car", "similar cars")}"
+  }
+
+  state = if appraisal.struck_count() > 0 { "left" } else { "listed" }
+  "{cars} {state}. A verdict needs {min_comparisons}."
+}
+
+expect gap(Estimate { asking: 8800, usual: 10_000 }) == "$1,200 (12%) below"
+expect gap(Estimate { asking: 10_300, usual: 10_000 }) == "$300 (3%) above"
+expect gap(Estimate { asking: 10_000, usual: 10_000 }) == "Exactly"
