@@ -38,6 +38,8 @@ pub fn Filters.allows(self, car: Car) -> Bool {
     and (@damage is :include or car.damage.is_serious == (@damage is :only))
 }
 
+pub fn Filters.select(self, cars: [Car]) -> List<Car> { cars.filter(car => @allows(car)) }
+
 fn is_within(amount: Int, limit: Int?) -> Bool {
   most = limit else return true
   amount <= most

@@ -1,11 +1,37 @@
 // The search. Its choices are in the address, so they survive a reload and can be shared.
 import ./app { Layout }
+import ./filter_panel { FilterPanel }
 import ./market
+import ./models { Body, Model }
 import ./results { Results }
-import ./search { Filters, Order }
+import ./search { DamageChoice, Filters, Order }
 
-view SearchScreen(edit sort: Order = :percent, edit page: Int = 1) at "/" in Layout {
-  live found = search.find(market.appraised, Filters {}, @sort)
+view SearchScreen(
+  edit body: List<Body> = [],
+  edit model: Model? = none,
+  edit age: Int? = none,
+  edit miles: Int? = none,
+  edit budget: Int? = none,
+  edit damage: DamageChoice = :include,
+  edit sort: Order = :percent,
+  edit page: Int = 1,
+) at "/" in Layout {
+  live filters = Filters {
+    bodies: @body,
+    model: @model,
+    max_age: @age,
+    max_miles: @miles,
+    budget: @budget,
+    damage: @damage,
+  }
+
+  live found = search.find(market.appraised, @filters, @sort)
+
+  fn set_filters(next: Filters) {
+    (@body, @model, @damage) = (next.bodies, next.model, next.damage)
+    (@age, @miles, @budget) = (next.max_age, next.max_miles, next.budget)
+    @page = 1
+  }
 
   <title>"Used Cars Fairly Priced"</title>
   <hgroup>
@@ -15,6 +41,7 @@ view SearchScreen(edit sort: Order = :percent, edit page: Int = 1) at "/" in Lay
     </p>
   </hgroup>
   <div class="search">
+    <FilterPanel cars={market.listings} filters={@filters} on.change={set_filters(value)}/>
     <section class="found">
       <header>
         <h2 id="result-count" tabindex="-1" aria-live="polite">
@@ -27,7 +54,15 @@ view SearchScreen(edit sort: Order = :percent, edit page: Int = 1) at "/" in Lay
           </select>
         </label>
       </header>
-      <Results found={@found} page={edit @page}/>
+      if @found.is_empty() {
+        <div class="empty panel">
+          <h3>"No car fits all of these filters."</h3>
+          <p>"Try a larger budget, more miles or another body."</p>
+          <button on.click={set_filters(Filters {})}>"Show all cars"</button>
+        </div>
+      } else {
+        <Results found={@found} page={edit @page}/>
+      }
     </section>
   </div>
 }

@@ -6,6 +6,8 @@ pub fn dollars(amount: Int) -> Text { "${amount.with_commas()}" }
 
 pub fn miles(count: Int) -> Text { "{count.with_commas()} mi" }
 
+pub fn years(count: Int) -> Text { count.with_noun("year", "years") }
+
 // As in "$1,200 (9%) below".
 pub fn gap(estimate: Estimate) -> Text {
   saving = estimate.saving()

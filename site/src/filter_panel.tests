@@ -1,0 +1,67 @@
+// The figures here were worked out from the raw listings, apart from the page's code.
+import test_tabs { BrowserTab, css, open_tab }
+
+with test_tabs
+
+fn result_count(tab: BrowserTab) -> Text { tab.texts(css("#result-count"))[0] }
+
+test "each filter narrows the search, and they all survive a reload" {
+  tab = open_tab("/")
+  tab.click("SUV")
+  tab.click("Wagon")
+  expect result_count(tab) == "736 cars"
+  tab.type("Budget", "20000")
+  expect result_count(tab) == "531 cars"
+  tab.type("Age", "6")
+  expect result_count(tab) == "107 cars"
+  tab.type("Mileage", "60000")
+  tab.reload()
+  expect result_count(tab) == "54 cars"
+  expect tab.texts(css(".wording")) == ["Up to $20,000", "Up to 6 years", "Up to 60,000 mi"]
+  expect tab.texts(css(".bodies small")) == ["131", "72", "24", "30", "10", "4"]
+  expect tab.texts(css(".car .gap"))[0] == "$4,194 (19%) below the usual $21,594"
+  tab.click("SUV")
+  expect result_count(tab) == "24 cars"
+}
+
+test "a car keeps its estimate when the filters hide every other car" {
+  tab = open_tab("/")
+  tab.type("Model", "pip")
+  tab.type("Serious damage", "only")
+  expect result_count(tab) == "17 cars"
+  tab.type("Serious damage", "hide")
+  tab.type("Budget", "8000")
+  tab.type("Age", "6")
+  expect result_count(tab) == "1 car"
+  expect tab.texts(css(".car .gap")) == ["$2,922 (29%) below the usual $10,222"]
+}
+
+test "a slider's last stop, or any model, lifts that filter" {
+  tab = open_tab("/?budget=9000&miles=50000&age=3&model=pip")
+  tab.type("Budget", "41000")
+  tab.type("Mileage", "200000")
+  tab.type("Age", "14")
+  tab.type("Model", "")
+  expect result_count(tab) == "2,000 cars" and tab.is_disabled("Reset")
+}
+
+test "a slider's bars count the cars that the other filters allow" {
+  tab = open_tab("/?model=lampo&age=5")
+  expect tab.count(css(".limit:nth-of-type(3) .within")) == 5
+
+  // Three of these are five years old, and the commonest age is ten, with five.
+  expect tab.attribute(css(".limit:nth-of-type(3) .bars :nth-child(5)"), "style") == "height: 60%;"
+}
+
+test "a changed filter goes back to the first page, and Reset keeps the order" {
+  tab = open_tab("/?sort=price&page=3&body=suv")
+  tab.click("Reset")
+  expect tab.address() == "/?sort=price"
+}
+
+test "filters that find nothing offer a way back" {
+  tab = open_tab("/?budget=1000")
+  expect result_count(tab) == "0 cars" and tab.is_visible("No car fits all of these filters.")
+  tab.click("Show all cars")
+  expect result_count(tab) == "2,000 cars"
+}
