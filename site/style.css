@@ -14,7 +14,7 @@
   --above: light-dark(#b3362a, #ff8f80);
 }
 
-body { background: var(--paper) }
+html, body { background: var(--paper) }
 h1, h2, h3, p, dl, dd, figure { margin: 0 }
 
 h1 {

@@ -1,5 +1,6 @@
 // The frame around every screen.
 import icons { Icon }
+import ./car_screen
 import ./search_screen
 
 pub view Layout(children: view()) {

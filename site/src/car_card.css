@@ -1,4 +1,9 @@
 .car { position: relative; display: flex; flex-direction: column; margin: 0; overflow: hidden }
+.car:hover { border-color: var(--tone); box-shadow: 0 6px 18px #0002 }
+
+/* The title's link covers the whole card. */
+a { color: inherit; text-decoration: none }
+a::after { content: ""; position: absolute; inset: 0; z-index: 1 }
 
 .picture { order: -1; padding: 2.1rem 14% 0.6rem; background: var(--backdrop) }
 .notes { position: absolute; inset: 0.6rem 0.6rem auto; display: flex; flex-wrap: wrap; gap: 0.25rem }

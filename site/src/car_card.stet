@@ -1,4 +1,5 @@
 // One car in the results.
+import router
 import ./appraisals { Appraisal }
 import ./badges { Notes, VerdictBadge }
 import ./car_picture { CarPicture }
@@ -10,8 +11,8 @@ pub view CarCard(appraisal: Appraisal) {
 
   <li class="car panel" data-verdict={badges.tone(appraisal.estimate)}>
     <div class="details">
-      <h3>{@car.title()}</h3>
-      <p class="facts">"{words.miles(@car.miles)} · {@car.trim.label} · {@car.model.body.label}"</p>
+      <h3><a href={router.with_current_query("/cars/{@car.id}")}>{@car.title()}</a></h3>
+      <p class="facts">{words.facts(@car)}</p>
       <p class="pricing">
         <strong class="asking">{words.dollars(@car.price)}</strong>
         <VerdictBadge estimate={appraisal.estimate}/>

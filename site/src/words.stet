@@ -1,12 +1,24 @@
 // How figures and verdicts are put into words.
 import ./appraisals { Appraisal, min_comparisons }
+import ./cars { Car }
 import ./verdicts { Estimate }
 
 pub fn dollars(amount: Int) -> Text { "${amount.with_commas()}" }
 
+pub fn signed_dollars(amount: Int) -> Text {
+  sign = if amount > 0 { "+" } else if amount < 0 { "−" } else { "" }
+  "{sign}{dollars(amount.abs())}"
+}
+
 pub fn miles(count: Int) -> Text { "{count.with_commas()} mi" }
 
 pub fn years(count: Int) -> Text { count.with_noun("year", "years") }
+
+pub fn facts(car: Car) -> Text {
+  "{miles(car.miles)} · {car.trim.label} · {car.model.body.label}"
+}
+
+pub fn year_and_miles(car: Car) -> Text { "{car.year} · {miles(car.miles)}" }
 
 // As in "$1,200 (9%) below".
 pub fn gap(estimate: Estimate) -> Text {

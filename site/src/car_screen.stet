@@ -1,0 +1,48 @@
+// One car, with the comparisons behind its verdict.
+import icons { Icon }
+import router
+import ./app { Layout, NotFound }
+import ./appraisals { appraise }
+import ./badges { Notes }
+import ./car_picture { CarPicture }
+import ./cars { Car }
+import ./comparison_table { ComparisonTable }
+import ./market
+import ./verdict_panel { VerdictPanel }
+import ./words
+
+view CarScreen(id: Int) at "/cars/{id}" in Layout {
+  if market.listings.first_where(listed => listed.id == id) is some(car) {
+    <Heading car={car}/>
+    <Workings car={car}/>
+  } else {
+    <NotFound/>
+  }
+}
+
+view Heading(car: Car) {
+  <title>"{car.title()} · Used Cars Fairly Priced"</title>
+
+  // The search's query is carried from car to car, so that it's still there on the way back.
+  <button class="back link" on.click={router.return_to(router.with_current_query("/"))}>
+    <Icon name={icons.arrow_left}/>"Back to results"
+  </button>
+  <header>
+    <div class="picture"><CarPicture body={car.model.body} paint={car.paint.color}/></div>
+    <div>
+      <h1>{car.title()}</h1>
+      <p class="about"><span class="facts">{words.facts(car)}</span><Notes car={car}/></p>
+    </div>
+  </header>
+}
+
+view Workings(car: Car) {
+  live appraisal = appraise(car, market.listings, [])
+
+  <div class="workings" data-verdict={badges.tone(@appraisal.estimate)}>
+    <div class="summary">
+      <VerdictPanel appraisal={@appraisal}/>
+    </div>
+    <ComparisonTable appraisal={@appraisal}/>
+  </div>
+}

@@ -1,0 +1,78 @@
+// A car's comparisons, with the sums that adjust each one's price.
+import fields
+import router
+import extra/data_table { column }
+import ./appraisals { Appraisal }
+import ./badges { Notes }
+import ./cars { Car }
+import ./comparisons { Comparison }
+import ./similarity { max_miles_apart, max_years_apart }
+import ./words
+
+// What the table sorts by. Comparisons are numbered from 1, closest first.
+data Row { number: Int, asking: Int, for_year: Int, for_miles: Int, adjusted: Int }
+pub Row is fields.Fields
+
+fn row_for(number: Int, other: Comparison) -> Row {
+  Row {
+    number,
+    asking: other.car.price,
+    for_year: other.for_year,
+    for_miles: other.for_miles,
+    adjusted: other.adjusted(),
+  }
+}
+
+const columns = [
+  column("number", "Car", cell_class: "wrap"),
+  column("asking", "Asking"),
+  column("for_year", "For year", sortable: false),
+  column("for_miles", "For miles", sortable: false),
+  column("adjusted", "Adjusted"),
+]
+
+pub view ComparisonTable(appraisal: Appraisal) {
+  live compared = appraisal.comparisons
+  live rows = List.filled_by(@compared.size, i => row_for(i + 1, @compared[i]))
+  live table = data_table.table(@rows, row => "{row.number}", columns, default_sort: "number")
+
+  <section class="panel">
+    <header>
+      <h2>"The comparisons"</h2>
+      <p id="scope">{scope(appraisal.car)}</p>
+    </header>
+    <data_table.Table
+      table={@table}
+      label="Comparisons"
+      empty="No listed car is close enough to compare."
+    >
+      view cell(row, field) {
+        other = @compared[row.number - 1]
+        match field {
+          "number" => <CarCell number={row.number} car={other.car}/>
+          "asking" => <span class="sum asking">{words.dollars(row.asking)}</span>
+          "for_year" => <span class="sum for-year">{words.signed_dollars(row.for_year)}</span>
+          "for_miles" => <span class="sum for-miles">{words.signed_dollars(row.for_miles)}</span>
+          else => <b class="sum adjusted">{words.dollars(row.adjusted)}</b>
+        }
+      }
+    </data_table.Table>
+  </section>
+}
+
+fn scope(car: Car) -> Text {
+  damage = if car.damage.is_serious { "that also have" } else { "without" }
+  "The closest {car.model.label} listings {damage} serious damage, within "
+    + "{words.years(max_years_apart)} and {words.miles(max_miles_apart)}. "
+    + "Each price is adjusted to a {car.year} with {words.miles(car.miles)}."
+}
+
+view CarCell(number: Int, car: Car) {
+  <div class="other">
+    <span class="index">{number}</span>
+    <div>
+      <a href={router.with_current_query("/cars/{car.id}")}>{words.year_and_miles(car)}</a>
+      <div class="notes"><small>{car.trim.label}</small><Notes car={car}/></div>
+    </div>
+  </div>
+}

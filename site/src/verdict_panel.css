@@ -1,0 +1,12 @@
+section { display: grid; gap: 0.4rem; padding: 0.8rem 1.1rem }
+
+dl { display: grid; grid-template-columns: 1fr 1fr }
+dt { color: var(--muted-foreground); font-size: 0.82rem; font-weight: 400 }
+dd { font-size: clamp(1.4rem, 3vw, 2rem); font-weight: 700; letter-spacing: -0.02em; line-height: 1.15 }
+
+.outcome { display: flex; align-items: center; gap: 0.6rem; color: var(--tone); font-size: clamp(0.8rem, 2.5vw, 1rem) }
+
+/* In one column, the verdict stays in view while the comparisons scroll under it. */
+@media (width < 72rem) and (height >= 32rem) {
+  section { position: sticky; top: 0.25rem; z-index: 5; box-shadow: 0 4px 14px #0002 }
+}

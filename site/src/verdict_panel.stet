@@ -1,0 +1,26 @@
+// A car's asking price, usual price and verdict.
+import ./appraisals { Appraisal }
+import ./badges { VerdictBadge }
+import ./words
+
+pub view VerdictPanel(appraisal: Appraisal) {
+  <section class="panel" aria-label="Verdict" aria-live="polite" aria-atomic="true">
+    <dl>
+      <div><dt>"Asking price"</dt><dd id="asking">{words.dollars(appraisal.car.price)}</dd></div>
+      <div>
+        <dt>"Usual price"</dt>
+        <dd id="usual">{appraisal.estimate.map(it => words.dollars(it.usual)) else "Unknown"}</dd>
+      </div>
+    </dl>
+    <p class="outcome">
+      <VerdictBadge estimate={appraisal.estimate}/>
+      <b id="gap">
+        if appraisal.estimate is some(estimate) {
+          "{words.gap(estimate)} the usual price"
+        } else {
+          {words.why_no_verdict(appraisal)}
+        }
+      </b>
+    </p>
+  </section>
+}
