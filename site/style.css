@@ -10,6 +10,7 @@
   --paper: light-dark(#f6f4ee, #151614);
   --panel: light-dark(#fff, #1f211e);
   --backdrop: light-dark(#eceae1, #3b3f39);
+  --highlight: #f2b632;
   --below: light-dark(#0b7249, #5bd39b);
   --above: light-dark(#b3362a, #ff8f80);
 }

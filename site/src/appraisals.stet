@@ -56,4 +56,14 @@ fn estimate_from(car: Car, prices: [Int]) -> Estimate? {
 // The adjusted prices of the comparisons that aren't struck out.
 pub fn Appraisal.prices(self) -> List<Int> { prices_that_count(@comparisons) }
 
+pub fn Appraisal.before_strikes(self) -> Estimate? {
+  estimate_from(@car, @comparisons.map(other => other.adjusted()))
+}
+
+// What the estimate would be if this comparison were struck out, or restored if it has been.
+pub fn Appraisal.if_toggled(self, id: Int) -> Estimate? {
+  kept = @comparisons.filter(other => other.is_struck == (other.car.id == id))
+  estimate_from(@car, kept.map(other => other.adjusted()))
+}
+
 pub fn Appraisal.struck_count(self) -> Int { @comparisons.count(other => other.is_struck) }

@@ -34,7 +34,9 @@ pub view CarCard(appraisal: Appraisal) {
 
 fn basis(appraisal: Appraisal) -> Text {
   kind = if appraisal.car.damage.is_serious { "similar damaged" } else { "similar" }
-  "Against {appraisal.prices().size} {kind} cars"
+  struck = appraisal.struck_count()
+  edits = if struck > 0 { " · you struck out {struck}" } else { "" }
+  "Against {appraisal.prices().size} {kind} cars{edits}"
 }
 
 // The asking price among the comparisons' adjusted prices, with the usual price in the middle.

@@ -2,10 +2,10 @@
 import icons { Icon }
 import router
 import ./app { Layout, NotFound }
-import ./appraisals { appraise }
 import ./badges { Notes }
 import ./car_picture { CarPicture }
 import ./cars { Car }
+import ./comparison_plot { ComparisonPlot }
 import ./comparison_table { ComparisonTable }
 import ./market
 import ./verdict_panel { VerdictPanel }
@@ -37,12 +37,16 @@ view Heading(car: Car) {
 }
 
 view Workings(car: Car) {
-  live appraisal = appraise(car, market.listings, [])
+  var pointed: Int? = none
+  live appraisal = market.appraisal_of(car)
 
   <div class="workings" data-verdict={badges.tone(@appraisal.estimate)}>
     <div class="summary">
       <VerdictPanel appraisal={@appraisal}/>
+      if not @appraisal.comparisons.is_empty() {
+        <ComparisonPlot appraisal={@appraisal} pointed={edit @pointed}/>
+      }
     </div>
-    <ComparisonTable appraisal={@appraisal}/>
+    <ComparisonTable appraisal={@appraisal} pointed={edit @pointed}/>
   </div>
 }

@@ -55,3 +55,71 @@ test "an address that names no car says so" {
   expect open_tab("/cars/2001").is_visible("There's no car here.")
   expect open_tab("/cars/pip").is_visible("There's no car here.")
 }
+
+test "striking out comparisons moves the estimate, and restoring them brings it back" {
+  tab = open_tab("/cars/1069")
+  expect tab.texts(css("#basis")) == ["Average of 12 adjusted prices"]
+  tab.click("Strike out car 9")
+  tab.click("Strike out car 3")
+  expect verdict(tab) == ["$10,011", "Great price", "$2,711 (27%) below the usual price"]
+  expect tab.texts(css("#basis")) == ["$10,222 before you struck out 2"]
+  expect tab.texts(css("td .struck .index")) == ["3", "9"]
+  tab.click("Restore car 3")
+  expect verdict(tab)[0] == "$10,107"
+  tab.click("Restore all")
+  expect verdict(tab)[0] == "$10,222" and tab.is_disabled("Restore all")
+}
+
+test "striking out too many takes the verdict away" {
+  tab = open_tab("/cars/49")
+  tab.click("Strike out car 1")
+  expect verdict(tab)[0] == "$10,726"
+  tab.click("Strike out car 2")
+  expect verdict(tab) == ["Unknown", "No verdict", "Only 4 similar cars left. A verdict needs 5."]
+  for number in 3..=6 { tab.click("Strike out car {number}") }
+  expect verdict(tab) == ["Unknown", "No verdict", "No similar cars left. A verdict needs 5."]
+}
+
+test "a sorted table strikes out the car in the row that was pressed" {
+  tab = open_tab("/cars/49")
+  tab.click("Adjusted")
+  expect tab.texts(css("td .index")) == ["3", "2", "5", "4", "6", "1"]
+  tab.click(css("tbody tr:first-child .toggle"))
+  expect verdict(tab)[0] == "$11,078"
+}
+
+test "a strike is kept, and moves the car in the results" {
+  tab = open_tab("/")
+  tab.click(css(".car:nth-child(2) a"))
+  tab.click("Strike out car 3")
+  tab.click("Back to results")
+  expect tab.texts(css(".car h3"))[1..4]
+    == ["2020 Kessa Osprey", "2024 Dunmore Drover", "2017 Norvik Tind"]
+  tab.reload()
+  expect tab.texts(css(".car .gap"))[3] == "$3,956 (23%) below the usual $17,056"
+  expect tab.texts(css(".car .basis"))[3] == "Against 11 similar cars · you struck out 1"
+}
+
+test "two tabs share their strikes, and neither loses the other's" {
+  (first, second) = (open_tab("/cars/1069"), open_tab("/cars/1069"))
+  first.click("Strike out car 9")
+  second.click("Strike out car 3")
+  expect verdict(first)[0] == "$10,011" and verdict(second)[0] == "$10,011"
+}
+
+test "saved strikes that can't be read are ignored" {
+  tab = open_tab("/cars/1069")
+  tab.click("Strike out car 3")
+  tab.store(:local, "strikes", "not JSON")
+  tab.reload()
+  tab.click("Strike out car 9")
+  expect verdict(tab)[0] == "$10,107"
+}
+
+test "a strike still counts when the browser has no room to save it" {
+  tab = open_tab("/cars/1069")
+  tab.set_storage_full(true)
+  tab.click("Strike out car 9")
+  tab.click("Strike out car 3")
+  expect verdict(tab)[0] == "$10,011"
+}

@@ -26,13 +26,13 @@ pub table Damage | label: Str           | is_serious: Bool {
 }
 
 // What the seller adds. It may explain a price, but no estimate takes it into account.
-pub table Remark | label: Str                | is_drawback: Bool {
-  one_owner      | "One owner"               | false
-  serviced       | "Full service history"    | false
-  must_sell      | "Moving, must sell"       | false
-  customized     | "Custom wheels and audio" | false
-  ex_rental      | "Former rental"           | true
-  needs_work     | "Needs a clutch"          | true
+pub table Remark | label: Str          | is_drawback: Bool {
+  one_owner      | "One owner"         | false
+  serviced       | "Service records"   | false
+  must_sell      | "Moving, must sell" | false
+  customized     | "Customized"        | false
+  ex_rental      | "Former rental"     | true
+  needs_work     | "Needs a clutch"    | true
 }
 
 pub table Paint | color: Literal {

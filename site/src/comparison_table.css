@@ -1,14 +1,20 @@
-section { --background: var(--panel); padding: 0.8rem 1.1rem 1rem }
-header { margin-bottom: 0.6rem }
-header p { color: var(--muted-foreground); font-size: 0.86rem }
+section { padding: 0.8rem 1.1rem 1rem }
+header { display: flex; flex-wrap: wrap; align-items: center; justify-content: space-between; margin-bottom: 0.4rem }
+header p { width: 100%; color: var(--muted-foreground); font-size: 0.86rem }
 
 section :global(:is(td, th)) { padding-inline: 0.4rem }
+section :global(tr:not(:hover)), section :global(thead tr) { --row-background: var(--panel) }
 section :global(td) { padding-block: 0.3rem }
 section :global(:is(td, th):first-child) { text-align: start }
 
 .other { display: flex; align-items: center; gap: 0.55rem; text-align: start }
 .notes { display: flex; flex-wrap: wrap; align-items: center; gap: 0.15rem 0.3rem }
 .notes small, .for-year, .for-miles { color: var(--muted-foreground); font-weight: 400 }
+
+:global(tr.pointed) .index { box-shadow: 0 0 0 3px var(--highlight) }
+.toggle { width: 5.6rem }
+.struck a, :global(tr:has(.struck)) .sum { color: var(--muted-foreground); text-decoration: line-through }
+.struck .index { opacity: 0.35 }
 
 .index {
   display: grid;
@@ -21,4 +27,22 @@ section :global(:is(td, th):first-child) { text-align: start }
   color: var(--panel);
   font-size: 0.72rem;
   font-weight: 700;
+}
+
+/* On a phone, each car's sum goes on a line of its own, under the car. */
+@media (width < 40rem) {
+  section { padding-inline: 0.75rem }
+  section :global(:is(table, tbody)) { display: block; width: 100%; min-width: 0 }
+  section :global(thead) { display: none }
+  section :global(tbody tr) { --row-background: var(--panel); display: grid; grid-template-columns: repeat(4, minmax(0, 1fr)); height: auto; padding-block: 0.4rem; border-top: 1px solid var(--border) }
+  section :global(tbody td) { display: block; width: auto; height: auto; padding: 0.2rem 0; border: 0; background: none; box-shadow: none; overflow: visible }
+  section :global(td:first-child) { grid-area: 1 / 1 / 2 / 4 }
+  section :global(td:last-child) { grid-area: 1 / 4 }
+  .toggle { width: 100%; padding-inline: 0 }
+
+  .sum::before { display: block; color: var(--muted-foreground); font-size: 0.7rem; font-weight: 400 }
+  .asking::before { content: "Asking" }
+  .for-year::before { content: "For year" }
+  .for-miles::before { content: "For miles" }
+  .adjusted::before { content: "Adjusted" }
 }

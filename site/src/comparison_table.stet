@@ -1,11 +1,13 @@
 // A car's comparisons, with the sums that adjust each one's price.
 import fields
+import icons { Icon }
 import router
 import extra/data_table { column }
 import ./appraisals { Appraisal }
 import ./badges { Notes }
 import ./cars { Car }
 import ./comparisons { Comparison }
+import ./market
 import ./similarity { max_miles_apart, max_years_apart }
 import ./words
 
@@ -29,9 +31,10 @@ const columns = [
   column("for_year", "For year", sortable: false),
   column("for_miles", "For miles", sortable: false),
   column("adjusted", "Adjusted"),
+  data_table.actions_column("Strike out or restore", width: 104),
 ]
 
-pub view ComparisonTable(appraisal: Appraisal) {
+pub view ComparisonTable(appraisal: Appraisal, edit pointed: Int?) {
   live compared = appraisal.comparisons
   live rows = List.filled_by(@compared.size, i => row_for(i + 1, @compared[i]))
   live table = data_table.table(@rows, row => "{row.number}", columns, default_sort: "number")
@@ -39,22 +42,48 @@ pub view ComparisonTable(appraisal: Appraisal) {
   <section class="panel">
     <header>
       <h2>"The comparisons"</h2>
+      <button
+        class="ghost small"
+        disabled={appraisal.struck_count() == 0}
+        on.click={market.restore_all(appraisal.car)}
+      >
+        <Icon name={icons.rotate_ccw}/>"Restore all"
+      </button>
       <p id="scope">{scope(appraisal.car)}</p>
     </header>
     <data_table.Table
       table={@table}
       label="Comparisons"
+      cards={false}
       empty="No listed car is close enough to compare."
     >
-      view cell(row, field) {
-        other = @compared[row.number - 1]
-        match field {
-          "number" => <CarCell number={row.number} car={other.car}/>
-          "asking" => <span class="sum asking">{words.dollars(row.asking)}</span>
-          "for_year" => <span class="sum for-year">{words.signed_dollars(row.for_year)}</span>
-          "for_miles" => <span class="sum for-miles">{words.signed_dollars(row.for_miles)}</span>
-          else => <b class="sum adjusted">{words.dollars(row.adjusted)}</b>
-        }
+      view row(index, row) {
+        other = @compared[row.record.number - 1]
+        <data_table.TableRow
+          table={@table}
+          index={index}
+          row={row}
+          class.pointed={@pointed == other.car.id}
+          on.pointerenter={@pointed = other.car.id}
+          on.pointerleave={@pointed = none}
+        >
+          view cell(shown, field) {
+            match field {
+              "number" => <CarCell
+                number={shown.number}
+                car={other.car}
+                class.struck={other.is_struck}
+              />
+              "asking" => <span class="sum asking">{words.dollars(shown.asking)}</span>
+              "for_year" => <span class="sum for-year">{words.signed_dollars(shown.for_year)}</span>
+              "for_miles" => <span class="sum for-miles">
+                {words.signed_dollars(shown.for_miles)}
+              </span>
+              "adjusted" => <b class="sum adjusted">{words.dollars(shown.adjusted)}</b>
+              else => <StrikeButton number={shown.number} car={appraisal.car} other={other}/>
+            }
+          }
+        </data_table.TableRow>
       }
     </data_table.Table>
   </section>
@@ -67,8 +96,20 @@ fn scope(car: Car) -> Text {
     + "Each price is adjusted to a {car.year} with {words.miles(car.miles)}."
 }
 
-view CarCell(number: Int, car: Car) {
-  <div class="other">
+view StrikeButton(number: Int, car: Car, other: Comparison) {
+  live verb = if other.is_struck { "Restore" } else { "Strike out" }
+
+  <button
+    class="toggle small"
+    aria-label="{@verb} car {number}"
+    on.click={market.toggle(car, other)}
+  >
+    {@verb}
+  </button>
+}
+
+view CarCell(number: Int, car: Car, ...div) {
+  <div class="other" ...>
     <span class="index">{number}</span>
     <div>
       <a href={router.with_current_query("/cars/{car.id}")}>{words.year_and_miles(car)}</a>

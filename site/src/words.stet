@@ -12,6 +12,11 @@ pub fn signed_dollars(amount: Int) -> Text {
 
 pub fn miles(count: Int) -> Text { "{count.with_commas()} mi" }
 
+// As in "45k", for an axis.
+pub fn thousands(count: Int) -> Text {
+  if count % 1000 == 0 { "{count / 1000}k" } else { count.with_commas() }
+}
+
 pub fn years(count: Int) -> Text { count.with_noun("year", "years") }
 
 pub fn facts(car: Car) -> Text {

@@ -1,0 +1,50 @@
+// With their margins, car 49's axes run from 39,620 to 75,412 miles, and from $8,189 to $11,839.
+import test_tabs { css, open_tab }
+import ./helpers { percent_of, place_of }
+
+with test_tabs
+
+test "each car is plotted at its mileage, and at its asking and adjusted prices" {
+  tab = open_tab("/cars/49")
+  expect place_of(tab, ".mark.diamond") == (45, 7)
+  expect [1, 2, 6].map(n => place_of(tab, ".ring[data-number='{n}']"))
+    == [(24, 78), (7, 92), (93, 26)]
+  expect [1, 2, 6].map(n => place_of(tab, "[data-number='{n}'] + .disc"))
+    == [(24, 93), (7, 57), (93, 92)]
+  expect tab.texts(css(".y-tick")) == ["$9,000", "$10,000", "$11,000"]
+  expect tab.texts(css(".x-tick")) == ["40k", "50k", "60k", "70k"]
+  expect percent_of(tab, ".y-tick:first-child", "bottom") == 22
+}
+
+test "by year, the cars take a column each, oldest first" {
+  tab = open_tab("/cars/49")
+  tab.click("By year")
+  expect tab.texts(css(".x-tick")) == ["’20", "’21", "’22", "’23", "’24"]
+  expect [6, 5, 4, 3, 1, 2].map(n => percent_of(tab, "[data-number='{n}']", "left"))
+    == [7, 21, 36, 50, 64, 93]
+  expect place_of(tab, ".mark.diamond") == (79, 7)
+}
+
+test "pressing dots moves the usual line, takes it away and brings it back" {
+  tab = open_tab("/cars/49")
+  expect percent_of(tab, ".usual-line", "bottom") == 73
+  expect percent_of(tab, ".stem.gap", "height") == 66
+  tab.click("Strike car 3, at $9,816")
+  expect percent_of(tab, ".usual-line", "bottom") == 79 and tab.is_visible("Restore car 3")
+  tab.click("Strike car 1, at $11,578")
+  expect tab.count(css(".usual-line, .stem.gap")) == 0
+  tab.click("Strike car 3, at $9,816")
+  expect percent_of(tab, ".usual-line", "bottom") == 70
+}
+
+test "pointing at a dot or a row marks both, and says what a press would do" {
+  tab = open_tab("/cars/49")
+  tab.hover("Strike out car 3")
+  expect tab.texts(css(".disc.pointed, .pointed .index")) == ["3", "3"]
+  expect tab.texts(css("#readout"))
+    == ["2021 · 60,730 mi · Comfort. Striking it out makes the usual price $11,078."]
+  tab.click("Strike out car 3")
+  expect tab.has_text(css("#readout"), "Restoring it makes the usual price $10,868.")
+  tab.focus("Strike car 1, at $11,578")
+  expect tab.has_text(css("#readout"), "Striking it out leaves too few cars for a verdict.")
+}

@@ -1,0 +1,14 @@
+// Helpers for the page's tests.
+import test_tabs { BrowserTab, css }
+
+// Reads a percentage such as `left` from an element's style, to the nearest whole one.
+pub fn percent_of(tab: BrowserTab, selector: Str, property: Str) -> Int {
+  style = tab.attribute(css(selector), "style") else panic("it has no style")
+  rest = style.cut_text("{property}: ").1 else panic("its style lacks the property")
+  percent = rest.cut('%').0.to_float() else panic("that isn't a percentage")
+  percent.round().to_int() else panic("that isn't finite")
+}
+
+pub fn place_of(tab: BrowserTab, selector: Str) -> (Int, Int) {
+  (percent_of(tab, selector, "left"), percent_of(tab, selector, "bottom"))
+}
