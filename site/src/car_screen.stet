@@ -5,6 +5,7 @@ import ./app { Layout, NotFound }
 import ./badges { Notes }
 import ./car_picture { CarPicture }
 import ./cars { Car }
+import ./caution_list { CautionList }
 import ./comparison_plot { ComparisonPlot }
 import ./comparison_table { ComparisonTable }
 import ./market
@@ -46,6 +47,7 @@ view Workings(car: Car) {
       if not @appraisal.comparisons.is_empty() {
         <ComparisonPlot appraisal={@appraisal} pointed={edit @pointed}/>
       }
+      <CautionList appraisal={@appraisal}/>
     </div>
     <ComparisonTable appraisal={@appraisal} pointed={edit @pointed}/>
   </div>

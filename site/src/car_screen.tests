@@ -123,3 +123,13 @@ test "a strike still counts when the browser has no room to save it" {
   tab.click("Strike out car 3")
   expect verdict(tab)[0] == "$10,011"
 }
+
+test "what's worth knowing follows the strikes" {
+  tab = open_tab("/cars/49")
+  tab.click("Strike out car 1")
+  expect tab.texts(css(".caution")) == [
+    "This car has serious damage on record, so it's compared only with others that do.",
+    "5 of the 5 adjusted prices are above this car's.",
+    "There are only just enough comparisons for a verdict.",
+  ]
+}
