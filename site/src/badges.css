@@ -9,5 +9,5 @@
   white-space: nowrap;
 }
 
-.badge { font-size: 0.75rem; box-shadow: inset 0 0 0 1px color-mix(in srgb, currentColor 18%, transparent) }
+.badge { width: fit-content; font-size: 0.75rem; box-shadow: inset 0 0 0 1px color-mix(in srgb, currentColor 18%, transparent) }
 .badge:not(.danger, .warning) { background: var(--panel) }

@@ -11,11 +11,15 @@ pub view VerdictBadge(estimate: Estimate?) {
   </span>
 }
 
+// This goes wherever a verdict does, so that a wreck is never taken for an ordinary bargain.
+pub view SeriousDamage(car: Car) {
+  if car.damage.is_serious { <span class="badge danger">{car.damage.label}</span> }
+}
+
 // A car's damage and its seller's remark, either of which may explain its price.
 pub view Notes(car: Car) {
-  if car.damage is not :clean {
-    <span class="badge" class.danger={car.damage.is_serious}>{car.damage.label}</span>
-  }
+  <SeriousDamage car={car}/>
+  if car.damage is :cosmetic { <span class="badge">{car.damage.label}</span> }
   if car.remark is some(remark) {
     <span class="badge" class.warning={remark.is_drawback}>{remark.label}</span>
   }

@@ -2,7 +2,7 @@ aside { padding: 0.6rem 1rem }
 header { display: flex; align-items: center; justify-content: space-between }
 .controls { display: grid; gap: 0.9rem; padding-block: 0.5rem }
 
-.bodies { display: grid; grid-template-columns: repeat(auto-fit, minmax(4.6rem, 1fr)); gap: 0.4rem }
+.bodies { display: grid; grid-template-columns: repeat(3, minmax(0, 8rem)); gap: 0.4rem }
 
 .bodies button {
   --swatch: #b4bac1;

@@ -3,6 +3,7 @@ import ./app { Layout }
 import ./filter_panel { FilterPanel }
 import ./market
 import ./models { Body, Model }
+import ./overview { Overview }
 import ./results { Results }
 import ./search { DamageChoice, Filters, Order }
 
@@ -43,6 +44,7 @@ view SearchScreen(
   <div class="search">
     <FilterPanel cars={market.listings} filters={@filters} on.change={set_filters(value)}/>
     <section class="found">
+      <Overview found={@found}/>
       <header>
         <h2 id="result-count" tabindex="-1" aria-live="polite">
           "{@found.size.with_commas()} {if @found.size == 1 { "car" } else { "cars" }}"

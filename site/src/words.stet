@@ -14,7 +14,7 @@ pub fn miles(count: Int) -> Text { "{count.with_commas()} mi" }
 
 // As in "45k", for an axis.
 pub fn thousands(count: Int) -> Text {
-  if count % 1000 == 0 { "{count / 1000}k" } else { count.with_commas() }
+  if count != 0 and count % 1000 == 0 { "{count / 1000}k" } else { count.with_commas() }
 }
 
 pub fn years(count: Int) -> Text { count.with_noun("year", "years") }
