@@ -1,14 +1,19 @@
 // The frame around every screen.
 import icons { Icon }
 import ./car_screen
+import ./method { Method }
 import ./search_screen
 
 pub view Layout(children: view()) {
+  var is_explaining = false
+
   <header>
     <div class="page">
       <a href="/"><Icon name={icons.scale}/>"Used Cars Fairly Priced"</a>
+      <button class="ghost small" on.click={@is_explaining = true}>"How it works"</button>
     </div>
   </header>
+  if @is_explaining { <Method on.close={@is_explaining = false}/> }
   <main class="page">children()</main>
   <footer class="page">"Every car, make and price here is made up. Nothing is for sale."</footer>
 }

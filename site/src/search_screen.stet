@@ -49,6 +49,11 @@ view SearchScreen(
         <h2 id="result-count" tabindex="-1" aria-live="polite">
           "{@found.size.with_commas()} {if @found.size == 1 { "car" } else { "cars" }}"
         </h2>
+        <p class="key" aria-hidden="true">
+          <span>"◆ Asking price"</span>
+          <span>"┃ Usual price"</span>
+          <span>"● Similar cars, adjusted"</span>
+        </p>
         <label>
           "Sort by"
           <select value={edit @sort} on.change={@page = 1}>

@@ -1,0 +1,44 @@
+// Explains how a verdict is reached, with the same constants that the rules use.
+import widgets/dialog
+import ./appraisals { min_comparisons }
+import ./cars { listing_year }
+import ./comparisons { percent_per_10k_miles, percent_per_year }
+import ./similarity { max_comparables, max_miles_apart, max_years_apart }
+import ./verdicts { large_percent, notable_percent }
+import ./words
+
+pub view Method(on.close) {
+  <dialog.Dialog class="method" aria-label="How a verdict is reached" on.close={on.close()}>
+    <h2 tabindex="-1" autofocus>"How a verdict is reached"</h2>
+    <ol>
+      <li>
+        <b>"Find similar cars. "</b>
+        "We take up to {max_comparables} of the closest listings of the same model, within "
+        "{words.years(max_years_apart)} and {words.miles(max_miles_apart)}. A car is never one "
+        "of its own comparisons, and cars with serious damage are compared only with each other."
+      </li>
+      <li>
+        <b>"Adjust their prices. "</b>
+        "Each one's price goes up {percent_per_year}% for every year that it's older, and "
+        "{percent_per_10k_miles}% for every 10,000 miles more that it has done. It goes down as "
+        "much if it's newer or less driven."
+      </li>
+      <li>
+        <b>"Take the average. "</b>
+        "That's the usual price. It leaves out any car that you strike out, and with fewer than "
+        "{min_comparisons} left there's no verdict. Your filters never change it."
+      </li>
+      <li>
+        <b>"Measure the gap. "</b>
+        "A price is good from {notable_percent}% below usual, and great from {large_percent}%. "
+        "It's high from {notable_percent}% above, and overpriced from {large_percent}%. "
+        "Anything closer is fair."
+      </li>
+    </ol>
+    <p class="muted">
+      "These are asking prices, and not what anyone paid. Nothing is adjusted for trim or "
+      "condition, so read the comparisons. Ages are counted from {listing_year}."
+    </p>
+    <footer><button class="primary" on.click={on.close()}>"Got it"</button></footer>
+  </dialog.Dialog>
+}
