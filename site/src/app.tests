@@ -1,13 +1,15 @@
 import test_tabs { css, open_tab }
 
-test "an unknown address leads back to the search" with test_tabs {
+with test_tabs
+
+test "an unknown address leads back to the search" {
   tab = open_tab("/boats")
   expect tab.is_visible("There's no car here.")
   tab.click("Browse all cars")
   expect tab.is_visible("2,000 cars")
 }
 
-test "the method is explained with the rules' own numbers, and can be closed" with test_tabs {
+test "the method is explained with the rules' own numbers, and can be closed" {
   tab = open_tab("/")
   tab.click("How it works")
   expect tab.has_text(css("dialog"), "7% for every year that it's older, and 3% for every 10,000")
@@ -16,4 +18,44 @@ test "the method is explained with the rules' own numbers, and can be closed" wi
   tab.click("How it works")
   tab.click("Got it")
   expect tab.count(css("dialog")) == 0
+}
+
+test "no screen scrolls sideways, from a small phone to a laptop" {
+  set_time_limit(120s)
+  tab = open_tab("/")
+  for address in ["/", "/cars/1910", "/cars/459"] {
+    tab.visit(address)
+    for width in [320, 660, 840, 1160] {
+      tab.resize(width, 800)
+      expect not tab.overflows_horizontally(css("html"))
+    }
+  }
+}
+
+test "on a phone, the filters unfold, and the verdict is in view from the last comparison" {
+  set_time_limit(120s)
+  tab = open_tab("/")
+  tab.resize(390, 800)
+  expect not tab.is_visible(css(".controls"))
+  tab.click("Show filters")
+  expect tab.is_visible(css(".controls"))
+  tab.click("Pickup")
+  tab.click(css(".car:first-child a"))
+  tab.click("Strike out car 12")
+  expect 0.0 < tab.bounding_box(css("#usual")).y < 100.0
+}
+
+test "an address that was edited by hand does no harm" {
+  tab = open_tab("/?body=suv&body=suv&budget=999999999999")
+  expect tab.is_visible("531 cars")
+  tab.visit("/?budget=-1&age=-1&miles=0")
+  expect tab.is_visible("0 cars")
+  tab.visit("/?sort=color&budget=lots&model=zeppelin")
+  expect tab.is_visible("2,000 cars")
+}
+
+test "pressing things at random breaks nothing" {
+  set_time_limit(120s)
+  open_tab("/").run_random_steps(40)
+  open_tab("/cars/49").run_random_steps(40)
 }

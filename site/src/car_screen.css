@@ -14,5 +14,5 @@ h1 { font-size: clamp(1.5rem, 3.5vw, 2.25rem) }
 
 @media (width >= 72rem) {
   .workings { grid-template-columns: minmax(0, 1fr) 41rem }
-  .summary { position: sticky; top: 1rem }
+  .summary { align-self: stretch; align-content: start }
 }

@@ -6,7 +6,7 @@ dd { font-size: clamp(1.4rem, 3vw, 2rem); font-weight: 700; letter-spacing: -0.0
 
 .outcome { display: flex; align-items: center; gap: 0.6rem; color: var(--tone); font-size: clamp(0.8rem, 2.5vw, 1rem) }
 
-/* In one column, the verdict stays in view while the comparisons scroll under it. */
-@media (width < 72rem) and (height >= 32rem) {
-  section { position: sticky; top: 0.25rem; z-index: 5; box-shadow: 0 4px 14px #0002 }
+/* The verdict stays in view, so that the buyer can watch it change from any row of the table. */
+@media (height >= 32rem) {
+  section { position: sticky; top: 0.25rem; z-index: 5; box-shadow: 0 4px 14px #0001 }
 }
