@@ -32,8 +32,18 @@ pub fn appraise(car: Car, market: [Car], struck: [Int]) -> Appraisal {
   // dollar.
   claim if result.estimate is some(estimate) {
     kept = result.comparisons.filter(other => not other.is_struck)
-    total = kept.sum(other => other.car.price + other.for_year + other.for_miles)
+    total = kept.sum(other => other.adjusted)
     estimate.asking == car.price and 2 * (estimate.usual * kept.size - total).abs() <= kept.size
+  }
+
+  // No car is called a bargain unless a comparison that counts is dearer, or dear unless one is
+  // cheaper.
+  claim if result.estimate?.verdict() is some(:great | :good) {
+    any other in result.comparisons { not other.is_struck and other.adjusted > car.price }
+  }
+
+  claim if result.estimate?.verdict() is some(:high | :steep) {
+    any other in result.comparisons { not other.is_struck and other.adjusted < car.price }
   }
 
   compared = comparables(car, market).map(other => compare(car, other, struck.has(other.id)))
@@ -45,7 +55,12 @@ pub fn appraise(car: Car, market: [Car], struck: [Int]) -> Appraisal {
 }
 
 fn prices_that_count(compared: [Comparison]) -> List<Int> {
-  compared.filter(other => not other.is_struck).map(other => other.adjusted())
+  claim result.size == compared.count(other => not other.is_struck)
+  claim every price in result {
+    any other in compared { not other.is_struck and other.adjusted == price }
+  }
+
+  compared.filter(other => not other.is_struck).map(other => other.adjusted)
 }
 
 fn estimate_from(car: Car, prices: [Int]) -> Estimate? {
@@ -57,13 +72,13 @@ fn estimate_from(car: Car, prices: [Int]) -> Estimate? {
 pub fn Appraisal.prices(self) -> List<Int> { prices_that_count(@comparisons) }
 
 pub fn Appraisal.before_strikes(self) -> Estimate? {
-  estimate_from(@car, @comparisons.map(other => other.adjusted()))
+  estimate_from(@car, @comparisons.map(other => other.adjusted))
 }
 
 // What the estimate would be if this comparison were struck out, or restored if it has been.
 pub fn Appraisal.if_toggled(self, id: Int) -> Estimate? {
   kept = @comparisons.filter(other => other.is_struck == (other.car.id == id))
-  estimate_from(@car, kept.map(other => other.adjusted()))
+  estimate_from(@car, kept.map(other => other.adjusted))
 }
 
 pub fn Appraisal.struck_count(self) -> Int { @comparisons.count(other => other.is_struck) }

@@ -69,7 +69,7 @@ view ThisCar(appraisal: Appraisal, layout: PlotLayout) {
 view Dot(number: Int, other: Comparison, layout: PlotLayout, ...button) {
   live left = layout.left(other.car)
   live asking = layout.prices.position(other.car.price)
-  live adjusted = layout.prices.position(other.adjusted())
+  live adjusted = layout.prices.position(other.adjusted)
 
   <Stem left={@left} from={@asking} to={@adjusted}/>
   <i class="mark ring" data-number={number} style.left="{@left}%" style.bottom="{@asking}%"></i>
@@ -77,7 +77,7 @@ view Dot(number: Int, other: Comparison, layout: PlotLayout, ...button) {
     class="plain mark disc"
     style.left="{@left}%"
     style.bottom="{@adjusted}%"
-    aria-label="Strike car {number}, at {words.dollars(other.adjusted())}"
+    aria-label="Strike car {number}, at {words.dollars(other.adjusted)}"
     aria-pressed={other.is_struck}
     ...
   >

@@ -21,7 +21,7 @@ fn row_for(number: Int, other: Comparison) -> Row {
     asking: other.car.price,
     for_year: other.for_year,
     for_miles: other.for_miles,
-    adjusted: other.adjusted(),
+    adjusted: other.adjusted,
   }
 }
 

@@ -7,20 +7,22 @@ import ./similarity { is_comparable }
 pub const percent_per_year = 7
 pub const percent_per_10k_miles = 3
 
+pub type AdjustedPrice = Int where it >= 1
+
 // A comparable car, with the dollars that bring its price to the year and the mileage of the car
 // that's being appraised.
 pub type Comparison {
   pub readonly car: Car,
   pub readonly for_year: Int,
   pub readonly for_miles: Int,
+  pub readonly adjusted: AdjustedPrice,
   pub readonly is_struck: Bool,
 }
-  claim @adjusted() >= 1
-
-pub fn Comparison.adjusted(self) -> Int { @car.price + @for_year + @for_miles }
 
 pub fn compare(car: Car, other: Car, is_struck: Bool) -> Comparison {
   require is_comparable(car, other)
+
+  claim result.adjusted == other.price + result.for_year + result.for_miles
 
   // An older or more worn car is never marked down, and a newer or less worn one never up.
   claim if other.year <= car.year { result.for_year >= 0 }
@@ -29,11 +31,12 @@ pub fn compare(car: Car, other: Car, is_struck: Bool) -> Comparison {
   claim if other.miles <= car.miles { result.for_miles <= 0 }
 
   // No price is moved by more than 30%.
-  claim other.price * 70 <= result.adjusted() * 100 <= other.price * 130
+  claim other.price * 70 <= result.adjusted * 100 <= other.price * 130
 
   for_year = other.price * (car.year - other.year) * percent_per_year / 100
   for_miles = other.price * (other.miles - car.miles) * percent_per_10k_miles / (100 * 10_000)
-  Comparison { car: other, for_year, for_miles, is_struck }
+  adjusted = other.price + for_year + for_miles
+  Comparison { car: other, for_year, for_miles, adjusted, is_struck }
 }
 
 // The mean, to the nearest dollar.
@@ -41,6 +44,8 @@ pub fn average(prices: [Int]) -> Int {
   require not prices.is_empty() and prices.all(price => price >= 1)
   claim result >= 1
   claim 2 * (result * prices.size - prices.sum()).abs() <= prices.size
+  claim any price in prices { price >= result }
+  claim any price in prices { price <= result }
 
   (prices.sum() + prices.size / 2) / prices.size
 }

@@ -2,12 +2,12 @@ import ./samples { finch }
 
 test "an older car with more miles is marked up, by shares of its own price" {
   other = compare(finch(1), finch(2, year: 2018, miles: 75_000, price: 8000), false)
-  expect (other.for_year, other.for_miles, other.adjusted()) == (1120, 360, 9480)
+  expect (other.for_year, other.for_miles, other.adjusted) == (1120, 360, 9480)
 }
 
 test "a newer car with fewer miles is marked down" {
   other = compare(finch(1), finch(2, year: 2023, miles: 30_000, price: 20_000), false)
-  expect (other.for_year, other.for_miles, other.adjusted()) == (-4200, -1800, 14_000)
+  expect (other.for_year, other.for_miles, other.adjusted) == (-4200, -1800, 14_000)
 }
 
 test "an average is rounded to the nearest dollar" {

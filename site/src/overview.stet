@@ -58,11 +58,11 @@ view Scatter(cloud: Cloud) {
       across={cloud.prices.ticks(price => "${words.thousands(price)}")}
       up={cloud.gaps.ticks(gap_label)}
     >
+      // The dots are a shortcut for the pointer. Each car has a link in the results too.
       <svg
         viewBox="0 0 100 100"
         preserveAspectRatio="none"
-        role="img"
-        aria-label="The cars found, by price and value"
+        role="presentation"
         class.sparse={cloud.points.size < 200}
         class.pointing={@pointed is not none}
         on.pointermove={@pointer = pixel_of(event)}

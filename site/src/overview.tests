@@ -3,7 +3,7 @@ import test_tabs { css, open_tab }
 
 with test_tabs
 
-const scatter = "The cars found, by price and value"
+const scatter = css(".scatter svg")
 
 test "the best value is set beside the cheapest, whatever the order" {
   tab = open_tab("/?sort=miles")

@@ -16,7 +16,7 @@ pub type PlotLayout { across: Across, cars: List<Car>, miles: Scale, pub readonl
 pub fn PlotLayout.new(appraisal: Appraisal, across: Across) -> PlotLayout {
   var cars = appraisal.comparisons.map(other => other.car) + [appraisal.car]
   cars.sort_by(car => (car.year, -car.miles))
-  adjusted = appraisal.comparisons.map(other => other.adjusted())
+  adjusted = appraisal.comparisons.map(other => other.adjusted)
   prices = Scale.covering(cars.map(car => Int(car.price)) + adjusted)
   miles = Scale.covering(cars.map(car => Int(car.miles)))
   PlotLayout { across, cars, miles, prices }

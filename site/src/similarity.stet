@@ -26,6 +26,13 @@ pub fn comparables(car: Car, market: [Car]) -> List<Car> {
   claim result.size == min(max_comparables, market.count(other => is_comparable(car, other)))
   claim every i in 1..result.size { distance(car, result[i - 1]) <= distance(car, result[i]) }
 
+  // No car is passed over for one that's less alike.
+  claim every other in market {
+    if is_comparable(car, other) and not result.has(other) {
+      every chosen in result { distance(car, chosen) <= distance(car, other) }
+    }
+  }
+
   var similar = market.filter(other => is_comparable(car, other))
   similar.sort_by(other => distance(car, other))
   similar.truncate(max_comparables)
