@@ -23,6 +23,7 @@ test "a damaged car's table has only damaged cars, and shows each sum" {
   tab = open_tab("/cars/49")
   expect tab.count(css("td .danger")) == 6
   expect tab.has_text(css("#scope"), "listings that also have serious damage")
+  expect tab.has_text(css("#scope"), "adjusted to a 2023 with 55,765 mi.")
   expect tab.texts(css("td a"))[..2] == ["2022 · 48,360 mi", "2024 · 42,177 mi"]
   expect tab.texts(css("td .asking"))
     == ["$11,050", "$11,550", "$8,500", "$9,800", "$8,900", "$9,150"]
@@ -132,4 +133,14 @@ test "what's worth knowing follows the strikes" {
     "5 of the 5 adjusted prices are above this car's.",
     "There are only just enough comparisons for a verdict.",
   ]
+}
+
+test "restoring one car's comparisons leaves another car's strikes" {
+  tab = open_tab("/cars/1069")
+  tab.click("Strike out car 9")
+  tab.visit("/cars/49")
+  tab.click("Strike out car 1")
+  tab.click("Restore all")
+  tab.visit("/cars/1069")
+  expect verdict(tab)[0] == "$10,107"
 }

@@ -11,6 +11,8 @@ test "each car is plotted at its mileage, and at its asking and adjusted prices"
     == [(24, 78), (7, 92), (93, 26)]
   expect [1, 2, 6].map(n => place_of(tab, "[data-number='{n}'] + .disc"))
     == [(24, 93), (7, 57), (93, 92)]
+  stem = ".stem:has(+ [data-number='2'])"
+  expect (percent_of(tab, stem, "bottom"), percent_of(tab, stem, "height")) == (57, 35)
   expect tab.texts(css(".y-tick")) == ["$9,000", "$10,000", "$11,000"]
   expect tab.texts(css(".x-tick")) == ["40k", "50k", "60k", "70k"]
   expect percent_of(tab, ".y-tick:first-child", "bottom") == 22

@@ -1,5 +1,6 @@
 // The figures here were worked out from the raw listings, apart from the page's code.
 import test_tabs { BrowserTab, css, open_tab }
+import ./helpers { percent_of }
 
 with test_tabs
 
@@ -64,4 +65,11 @@ test "filters that find nothing offer a way back" {
   expect result_count(tab) == "0 cars" and tab.is_visible("No car fits all of these filters.")
   tab.click("Show all cars")
   expect result_count(tab) == "2,000 cars"
+}
+
+test "the bars past a limit show what raising it would find" {
+  tab = open_tab("/?budget=10000&miles=60000")
+  (budget, mileage) = (".limit:nth-of-type(2) .bars", ".limit:nth-of-type(4) .bars")
+  expect [8, 15, 30].map(n => percent_of(tab, "{budget} :nth-child({n})", "height")) == [5, 59, 40]
+  expect [5, 9, 16].map(n => percent_of(tab, "{mileage} :nth-child({n})", "height")) == [9, 60, 73]
 }

@@ -23,10 +23,13 @@ test "a damaged car's card says so, and what it was compared with" {
   expect tab.texts(css(".car:nth-child(7) .badge")) == ["Flood damage", "Moving, must sell"]
   expect tab.texts(css(".car:nth-child(7) .basis")) == ["Against 6 similar damaged cars"]
   expect tab.count(css(".car:nth-child(7) .other")) == 6
+  dots = List.filled_by(6, i => css(".car:nth-child(7) .other:nth-of-type({i + 1})"))
+  expect dots.map(dot => tab.attribute(dot, "cx") else "") == ["19", "-16", "-29", "17", "-9", "18"]
 }
 
 test "the next page carries on, and a new order starts from the first page" {
   tab = open_tab("/")
+  expect tab.count(css(".car")) == 24
   tab.click("Next page")
   expect tab.texts(css(".car .gap"))[0] == "$3,220 (19%) below the usual $16,520"
   tab.type("Sort by", "dollars")
