@@ -30,6 +30,12 @@ table demand(model: Model) -> (Int, Int) {
 
 // Returns the listings, with ids from 1.
 pub fn listings() -> List<Car> {
+  claim result.size == 2000
+  claim every i, car in result { car.id == i + 1 }
+
+  // The rules tell cars apart by their ids.
+  claim result.all_distinct(car => car.id)
+
   var rng = random.new(seed)
   models = Model.all.flat_map(model => List.filled(demand(model).1, model))
   List.filled_by(listing_count, i => make_car(edit rng, i + 1, models))

@@ -9,6 +9,14 @@ pub const max_comparables = 12
 const miles_per_year = 12_000
 
 pub fn is_comparable(car: Car, other: Car) -> Bool {
+  // The claims spell out README.md's numbers, so that a slip in a constant can't change both.
+  claim result
+    == (other.id != car.id
+      and other.model == car.model
+      and (other.damage is :structural | :flood) == (car.damage is :structural | :flood)
+      and car.year - 3 <= other.year <= car.year + 3
+      and car.miles - 30_000 <= other.miles <= car.miles + 30_000)
+
   other.model == car.model
     and other.id != car.id
     and other.damage.is_serious == car.damage.is_serious
@@ -17,13 +25,16 @@ pub fn is_comparable(car: Car, other: Car) -> Bool {
 }
 
 fn distance(car: Car, other: Car) -> Int {
+  spec years = max(car.year, other.year) - min(car.year, other.year)
+  claim result == 12_000 * years + max(car.miles, other.miles) - min(car.miles, other.miles)
+
   (other.year - car.year).abs() * miles_per_year + (other.miles - car.miles).abs()
 }
 
 // Returns the cars that are most like this one, closest first. Ties keep the market's order.
 pub fn comparables(car: Car, market: [Car]) -> List<Car> {
   claim every other in result { market.has(other) and is_comparable(car, other) }
-  claim result.size == min(max_comparables, market.count(other => is_comparable(car, other)))
+  claim result.size == min(12, market.count(other => is_comparable(car, other)))
   claim every i in 1..result.size { distance(car, result[i - 1]) <= distance(car, result[i]) }
 
   // No car is passed over for one that's less alike.
@@ -33,8 +44,27 @@ pub fn comparables(car: Car, market: [Car]) -> List<Car> {
     }
   }
 
+  // No listing counts twice.
+  claim if market.all_distinct(other => other.id) { result.all_distinct(other => other.id) }
+
+  // Of two that are as alike, the earlier listing comes first, and it gets the last place.
+  claim every j in 0..result.size {
+    every i in 0..j { is_preferred(car, result[i], result[j], market) }
+  }
+
+  claim every other in market {
+    if is_comparable(car, other) and not result.has(other) {
+      every chosen in result { is_preferred(car, chosen, other, market) }
+    }
+  }
+
   var similar = market.filter(other => is_comparable(car, other))
   similar.sort_by(other => distance(car, other))
   similar.truncate(max_comparables)
   similar
+}
+
+spec fn is_preferred(car: Car, first: Car, second: Car, market: [Car]) -> Bool {
+  distance(car, first) < distance(car, second)
+    or (distance(car, first) == distance(car, second) and appears_before(market, first, second))
 }

@@ -45,3 +45,13 @@ test "only the twelve closest are kept" {
   market = List.filled_by(20, i => finch(i + 1, miles: 80_000 - 1000 * i))
   expect ids_like(finch(99), market) == [20, 19, 18, 17, 16, 15, 14, 13, 12, 11, 10, 9]
 }
+
+test "a tie goes to the earlier listing, whatever its id, its price or the way that it differs" {
+  ids = [30, 8, 21, 5, 17, 40, 3, 26, 12, 35, 9, 19, 2, 50]
+  market = List.filled_by(ids.size, i => {
+    (year, miles) = [(2021, 60_000), (2020, 48_000), (2019, 60_000), (2020, 72_000)][i % 4]
+    finch(ids[i], year: year, miles: miles, price: 1000 * ids[i])
+  })
+
+  expect ids_like(finch(1), market) == ids[..12]
+}
