@@ -28,7 +28,8 @@ The brief leaves these numbers open, so they're our choices.
 1. A car's comparisons are the closest 12 listings of the same model, within 3 years and 30,000
    miles. A year apart counts as 12,000 miles apart, and ties go to the earlier listing.
 2. Each one's price goes up by 7% for every year that it's older, and 3% for every 10,000 miles more
-   that it has done. It goes down as much if it's newer or less driven.
+   that it has done. It goes down as much if it's newer or less driven. Both adjustments are shares
+   of its own asking price, and each drops its cents, so +$699.93 is +$699 and −$699.93 is −$699.
 3. The usual price is the average of those that aren't struck out. A struck car isn't replaced.
 4. The gap is rounded to a whole percent. A price is *good* from 5% below usual and *great* from
    12%, *high* from 5% above and *overpriced* from 12%, and otherwise *fair*.

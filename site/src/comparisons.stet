@@ -19,9 +19,25 @@ pub type Comparison {
   pub readonly is_struck: Bool,
 }
 
+// True if the price was moved by 7% for each year and 3% for each 10,000 miles between the two
+// cars. The rates are spelled out, so that a slip in a constant can't change them too.
+pub spec fn Comparison.is_adjusted_to(self, car: Car) -> Bool {
+  drops_cents(@for_year, @car.price * (car.year - @car.year) * 7, 100)
+    and drops_cents(@for_miles, @car.price * (@car.miles - car.miles) * 3, 1_000_000)
+    and @adjusted == @car.price + @for_year + @for_miles
+}
+
+// True if `dollars` is `exact / per_dollar`, rounded toward zero.
+spec fn drops_cents(dollars: Int, exact: Int, per_dollar: Int) -> Bool {
+  dropped = exact - dollars * per_dollar
+  if exact >= 0 { 0 <= dropped < per_dollar } else { -per_dollar < dropped <= 0 }
+}
+
 pub fn compare(car: Car, other: Car, is_struck: Bool) -> Comparison {
   require is_comparable(car, other)
 
+  claim result.car == other and result.is_struck == is_struck
+  claim result.is_adjusted_to(car)
   claim result.adjusted == other.price + result.for_year + result.for_miles
 
   // An older or more worn car is never marked down, and a newer or less worn one never up.

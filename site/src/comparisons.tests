@@ -10,6 +10,14 @@ test "a newer car with fewer miles is marked down" {
   expect (other.for_year, other.for_miles, other.adjusted) == (-4200, -1800, 14_000)
 }
 
+test "each adjustment drops its cents, whether it's up or down" {
+  // They'd be $699.93 for the year and $299.97 for the miles.
+  older = compare(finch(1), finch(2, year: 2019, miles: 70_000, price: 9999), false)
+  expect (older.for_year, older.for_miles, older.adjusted) == (699, 299, 10_997)
+  newer = compare(finch(1), finch(2, year: 2021, miles: 50_000, price: 9999), false)
+  expect (newer.for_year, newer.for_miles, newer.adjusted) == (-699, -299, 9001)
+}
+
 test "an average is rounded to the nearest dollar" {
   expect [average([1, 1, 2]), average([1, 2]), average([1, 2, 2])] == [1, 2, 2]
 }
