@@ -30,6 +30,17 @@ pub table Order | label: Str {
 }
 
 pub fn Filters.allows(self, car: Car) -> Bool {
+  // A car is hidden just when it breaks one of the filters.
+  spec is_wreck = car.damage is :structural | :flood
+  spec is_ruled_out = (@bodies.size > 0 and every body in @bodies { body != car.model.body })
+    or (@model is some(model) and model != car.model)
+    or (@max_age is some(age) and car.year < 2027 - age)
+    or (@max_miles is some(miles) and car.miles > miles)
+    or (@budget is some(budget) and car.price > budget)
+    or (@damage is :hide and is_wreck)
+    or (@damage is :only and not is_wreck)
+  claim result == not is_ruled_out
+
   (@bodies.is_empty() or @bodies.has(car.model.body))
     and (@model is none or @model == car.model)
     and is_within(car.age(), @max_age)
@@ -46,12 +57,22 @@ fn is_within(amount: Int, limit: Int?) -> Bool {
 }
 
 pub fn appraise_all(market: [Car], strikes: Strikes) -> List<Appraisal> {
+  // Every listing is kept, and in its place.
+  claim result.map(found => found.car) == market
+
   market.map(car => appraise(car, market, strikes.for_car(car.id)))
 }
 
 pub fn find(appraised: [Appraisal], filters: Filters, order: Order) -> List<Appraisal> {
   claim is_permutation(result, appraised.filter(found => filters.allows(found.car)))
   claim every i in 1..result.size { may_precede(result[i - 1], result[i], order) }
+
+  // Cars that tie keep their order.
+  claim keeps_ties(
+    result,
+    appraised.filter(found => filters.allows(found.car)),
+    (first, second) => not may_precede(second, first, order),
+  )
 
   var matches = appraised.filter(found => filters.allows(found.car))
   matches.sort_by(found => rank(found, order))
@@ -92,4 +113,23 @@ pub proof fn filters_never_alter_an_estimate(
   claim every found in find(appraise_all(market, strikes), filters, order) {
     found == appraise(found.car, market, strikes.for_car(found.car.id))
   }
+}
+
+// The results have each listing that the filters allow, once, and no other.
+pub proof fn every_allowed_listing_is_found_once(
+  market: [Car],
+  strikes: Strikes,
+  filters: Filters,
+  order: Order,
+) {
+  claim is_permutation(
+    find(appraise_all(market, strikes), filters, order).map(found => found.car),
+    market.filter(car => filters.allows(car)),
+  )
+
+  appraised = appraise_all(market, strikes)
+  allowed = appraised.filter(found => filters.allows(found.car))
+  prove allowed.map(found => found.car)
+    == appraised.map(found => found.car).filter(car => filters.allows(car))
+  permutation_map(find(appraised, filters, order), allowed, found => found.car)
 }

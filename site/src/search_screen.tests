@@ -1,5 +1,6 @@
 // The figures here were worked out from the raw listings, apart from the page's code.
 import test_tabs { css, open_tab }
+import ./made_up
 
 with test_tabs
 
@@ -47,4 +48,21 @@ test "the cheapest car of all has too few like it for a verdict" {
 test "a page number that's out of range shows the nearest page" {
   expect open_tab("/?page=999").texts(css(".car .verdict")) == List.filled(8, "No verdict")
   expect open_tab("/?page=-3").texts(css(".car .asking"))[0] == "$7,300"
+}
+
+test "the pages together list each car that the filters allow once, in order" {
+  expected = made_up.listings()
+    .filter(car => car.model.body is :coupe and car.price <= 25_000)
+    .sorted_by(car => (car.price, car.id))
+  expect 48 < expected.size < 72
+
+  tab = open_tab("/?body=coupe&budget=25000&sort=price")
+  var listed = tab.texts(css(".car .facts"))
+  for _ in 2..=3 {
+    tab.click("Next page")
+    listed += tab.texts(css(".car .facts"))
+  }
+
+  expect listed == expected.map(car => "{car.miles.with_commas()} mi · {car.trim.label} · Coupe")
+  expect tab.is_disabled("Next page")
 }
