@@ -21,6 +21,11 @@ pub fn Estimate.saving(self) -> Int { @usual - @asking }
 
 // The saving as a share of the usual price, to the nearest whole percent.
 pub fn Estimate.percent_below(self) -> Int {
+  // It's off by at most half a percent, and a half goes away from zero.
+  spec twice_over = 2 * (result * @usual - 100 * (@usual - @asking))
+  claim if @asking <= @usual { -@usual < twice_over <= @usual }
+  claim if @asking >= @usual { -@usual <= twice_over < @usual }
+
   percent = (@saving().abs() * 200 + @usual) / (2 * @usual)
   if @saving() < 0 { -percent } else { percent }
 }
@@ -31,6 +36,8 @@ pub fn Estimate.verdict(self) -> Verdict {
   claim (result is :high | :steep) == (@asking * 1000 >= @usual * 1045)
   claim (result is :great) == (@asking * 1000 <= @usual * 885)
   claim (result is :steep) == (@asking * 1000 >= @usual * 1115)
+  claim (result is :fair) == (@percent_below().abs() < 5)
+  claim (result is :great | :steep) == (@percent_below().abs() >= 12)
 
   below = @percent_below()
   if below >= large_percent { return :great }

@@ -27,6 +27,17 @@ pub fn year_and_miles(car: Car) -> Text { "{car.year} · {miles(car.miles)}" }
 
 // As in "$1,200 (9%) below".
 pub fn gap(estimate: Estimate) -> Text {
+  spec below = estimate.usual - estimate.asking
+  claim if below > 0 {
+    result == "{dollars(below)} ({estimate.percent_below()}%) below"
+  }
+
+  claim if below < 0 {
+    result == "{dollars(-below)} ({-estimate.percent_below()}%) above"
+  }
+
+  claim if below == 0 { result == "Exactly" }
+
   saving = estimate.saving()
   if saving == 0 { return "Exactly" }
   side = if saving > 0 { "below" } else { "above" }
@@ -48,3 +59,5 @@ pub fn why_no_verdict(appraisal: Appraisal) -> Text {
 expect gap(Estimate { asking: 8800, usual: 10_000 }) == "$1,200 (12%) below"
 expect gap(Estimate { asking: 10_300, usual: 10_000 }) == "$300 (3%) above"
 expect gap(Estimate { asking: 10_000, usual: 10_000 }) == "Exactly"
+expect gap(Estimate { asking: 10_450, usual: 10_000 }) == "$450 (5%) above"
+expect gap(Estimate { asking: 9999, usual: 10_000 }) == "$1 (0%) below"
