@@ -22,6 +22,16 @@ pub type Appraisal {
   claim every other in @comparisons { other.is_adjusted_to(@car) }
   // There's no verdict with too few comparisons, and there's always one with enough.
   claim (@estimate is none) == (@comparisons.count(other => not other.is_struck) < 5)
+  // The estimate comes from just the comparisons that aren't struck out.
+  claim is_estimate_from(@estimate, @car, @comparisons.filter(other => not other.is_struck))
+
+// Fewer than five comparisons give no estimate. Otherwise the usual price is the mean of their
+// adjusted prices, to the nearest dollar, and half a dollar goes up.
+spec fn is_estimate_from(estimate: Estimate?, car: Car, kept: [Comparison]) -> Bool {
+  found = estimate else return kept.size < 5
+  twice_over = 2 * (found.usual * kept.size - kept.sum(other => other.adjusted))
+  kept.size >= 5 and found.asking == car.price and -kept.size < twice_over <= kept.size
+}
 
 // `struck` has the ids of the comparisons that the buyer has struck out. They aren't replaced,
 // since the next car in line would be less alike than any of them.
@@ -74,11 +84,21 @@ fn estimate_from(car: Car, prices: [Int]) -> Estimate? {
 pub fn Appraisal.prices(self) -> List<Int> { prices_that_count(@comparisons) }
 
 pub fn Appraisal.before_strikes(self) -> Estimate? {
+  claim is_estimate_from(result, @car, @comparisons)
+
   estimate_from(@car, @comparisons.map(other => other.adjusted))
 }
 
 // What the estimate would be if this comparison were struck out, or restored if it has been.
 pub fn Appraisal.if_toggled(self, id: Int) -> Estimate? {
+  spec would_count = @comparisons.filter(other => if other.car.id == id {
+    other.is_struck
+  } else {
+    not other.is_struck
+  })
+
+  claim is_estimate_from(result, @car, would_count)
+
   kept = @comparisons.filter(other => other.is_struck == (other.car.id == id))
   estimate_from(@car, kept.map(other => other.adjusted))
 }

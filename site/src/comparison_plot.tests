@@ -50,3 +50,33 @@ test "pointing at a dot or a row marks both, and says what a press would do" {
   tab.focus("Strike car 1, at $11,578")
   expect tab.has_text(css("#readout"), "Striking it out leaves too few cars for a verdict.")
 }
+
+test "each press gives the price that was foretold, from twelve comparisons to none and back" {
+  set_time_limit(120s)
+  tab = open_tab("/cars/1069")
+  var prices = List<Text>()
+  for (verb, change) in [("Strike out", "Striking it out"), ("Restore", "Restoring it")] {
+    for number in 1..=12 {
+      tab.hover("{verb} car {number}")
+      foretold = tab.texts(css("#readout"))[0]
+      tab.click("{verb} car {number}")
+      usual = tab.texts(css("#usual"))[0]
+      if usual == "Unknown" {
+        expect foretold.ends_with("{change} leaves too few cars for a verdict.")
+      } else {
+        expect foretold.ends_with("{change} makes the usual price {usual}.")
+        prices.push(usual)
+      }
+
+      struck = if verb == "Restore" { 12 - number } else { number }
+      if struck > 0 {
+        expect tab.texts(css("#basis")) == ["$10,222 before you struck out {struck}"]
+      }
+    }
+  }
+
+  expect prices[..7]
+    == ["$10,366", "$10,400", "$10,326", "$10,343", "$10,231", "$10,200", "$10,235"]
+  expect prices[7..]
+    == ["$10,209", "$10,244", "$10,212", "$10,128", "$10,279", "$10,126", "$10,216", "$10,222"]
+}

@@ -55,11 +55,11 @@ pub fn compare(car: Car, other: Car, is_struck: Bool) -> Comparison {
   Comparison { car: other, for_year, for_miles, adjusted, is_struck }
 }
 
-// The mean, to the nearest dollar.
+// The mean, to the nearest dollar. Half a dollar goes up.
 pub fn average(prices: [Int]) -> Int {
   require not prices.is_empty() and prices.all(price => price >= 1)
   claim result >= 1
-  claim 2 * (result * prices.size - prices.sum()).abs() <= prices.size
+  claim -prices.size < 2 * (result * prices.size - prices.sum()) <= prices.size
   claim any price in prices { price >= result }
   claim any price in prices { price <= result }
 

@@ -1,5 +1,7 @@
 // The comparisons that the buyer has struck out.
 import json { Json }
+import ./cars { Car }
+import ./comparisons { Comparison }
 
 // A strike is about one pair. `other` still counts toward every other car's estimate.
 pub data Strike { car: Int, other: Int }
@@ -21,6 +23,11 @@ pub fn Strikes.set(edit self, strike: Strike, is_struck: Bool) {
 
   @pairs.retain(pair => pair != strike)
   if is_struck { @pairs.push(strike) }
+}
+
+// Strikes out or restores one of a car's comparisons, going by how the buyer saw it.
+pub fn Strikes.toggle(edit self, car: Car, other: Comparison) {
+  @set(Strike { car: car.id, other: other.car.id }, not other.is_struck)
 }
 
 pub fn Strikes.restore_all(edit self, car: Int) {

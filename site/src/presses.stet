@@ -1,0 +1,99 @@
+// What a buyer can count on when they strike out or restore a comparison. Nothing calls these
+// functions. Each acts out a press, and is proved to return true for any market and strikes.
+import ./appraisals { Appraisal, appraise }
+import ./cars { Car }
+import ./comparisons { Comparison }
+import ./strikes { Strikes }
+
+pub fn gives_what_was_foretold(car: Car, market: [Car], take strikes: Strikes, at: Int) -> Bool {
+  claim result
+
+  before = appraise(car, market, strikes.for_car(car.id))
+  pressed = before.comparisons.get(at) else return true
+  strikes.toggle(car, pressed)
+  after = appraise(car, market, strikes.for_car(car.id))
+  proof same_totals(
+    before,
+    after,
+    other => if other.car.id == pressed.car.id { other.is_struck } else { not other.is_struck },
+    other => not other.is_struck,
+  )
+  after.estimate == before.if_toggled(pressed.car.id)
+}
+
+// The price "before you struck out" is the one with no strikes, and Restore all brings it back.
+pub fn restores_the_first_estimate(car: Car, market: [Car], take strikes: Strikes) -> Bool {
+  claim result
+
+  first = appraise(car, market, [])
+  struck = appraise(car, market, strikes.for_car(car.id))
+  strikes.restore_all(car.id)
+  restored = appraise(car, market, strikes.for_car(car.id))
+  proof same_totals(struck, first, _ => true, other => not other.is_struck)
+  proof same_totals(restored, first, other => not other.is_struck, other => not other.is_struck)
+  struck.before_strikes() == first.estimate and restored.estimate == first.estimate
+}
+
+pub fn leaves_other_cars_alone(
+  car: Car,
+  pressed: Comparison,
+  bystander: Car,
+  market: [Car],
+  take strikes: Strikes,
+) -> Bool {
+  require bystander.id != car.id
+  claim result
+
+  before = appraise(bystander, market, strikes.for_car(bystander.id))
+  strikes.toggle(car, pressed)
+  after = appraise(bystander, market, strikes.for_car(bystander.id))
+  proof same_totals(before, after, other => not other.is_struck, other => not other.is_struck)
+  after.estimate == before.estimate
+}
+
+// Two appraisals of a car against the same cars have the same adjusted prices. So picking the same
+// places from each gives the same count and the same sum.
+proof fn same_totals(
+  a: Appraisal,
+  b: Appraisal,
+  in_a: fn(Comparison) -> Bool,
+  in_b: fn(Comparison) -> Bool,
+) {
+  require a.car == b.car
+  require a.comparisons.map(other => other.car) == b.comparisons.map(other => other.car)
+  require every i in 0..a.comparisons.size { in_a(a.comparisons[i]) == in_b(b.comparisons[i]) }
+  claim a.comparisons.filter(in_a).size == b.comparisons.filter(in_b).size
+  claim a.comparisons.filter(in_a).sum(other => other.adjusted)
+    == b.comparisons.filter(in_b).sum(other => other.adjusted)
+
+  (xs, ys) = (a.comparisons, b.comparisons)
+  prove xs.size == ys.size
+  prove every i in 0..xs.size { xs[i].car == ys[i].car }
+  prove every i in 0..xs.size { xs[i].adjusted == ys[i].adjusted } by {
+    adjusted_alike(xs[i], ys[i], a.car)
+  }
+
+  same_picks(xs, ys, in_a, in_b)
+}
+
+proof fn adjusted_alike(a: Comparison, b: Comparison, car: Car) {
+  require a.car == b.car and a.is_adjusted_to(car) and b.is_adjusted_to(car)
+  claim a.adjusted == b.adjusted
+
+  prove a.for_year == b.for_year
+  prove a.for_miles == b.for_miles
+}
+
+proof fn same_picks(
+  a: [Comparison],
+  b: [Comparison],
+  in_a: fn(Comparison) -> Bool,
+  in_b: fn(Comparison) -> Bool,
+) {
+  require a.size == b.size
+  require every i in 0..a.size { a[i].adjusted == b[i].adjusted and in_a(a[i]) == in_b(b[i]) }
+  claim a.filter(in_a).size == b.filter(in_b).size
+  claim a.filter(in_a).sum(other => other.adjusted) == b.filter(in_b).sum(other => other.adjusted)
+
+  if a.size > 0 { same_picks(a[..a.size - 1], b[..b.size - 1], in_a, in_b) }
+}
