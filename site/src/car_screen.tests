@@ -38,6 +38,10 @@ test "a car with too few comparisons shows those it has, and no verdict" {
   tab = open_tab("/cars/755")
   expect verdict(tab) == ["Unknown", "No verdict", "Only 3 similar cars listed. A verdict needs 5."]
   expect tab.texts(css("td .adjusted")) == ["$3,202", "$3,096", "$2,944"]
+  expect tab.texts(css("#basis")) == ["Too few cars to say"]
+  tab.click("Strike out car 1")
+  expect tab.texts(css("#basis")) == ["Too few cars to say"]
+  expect tab.has_text(css("#readout"), "Restoring it leaves too few cars for a verdict.")
   tab.visit("/cars/459")
   expect verdict(tab) == ["Unknown", "No verdict", "No similar cars listed. A verdict needs 5."]
   expect tab.is_visible("No listed car is close enough to compare.")

@@ -32,6 +32,16 @@ fn standing(appraisal: Appraisal) -> Caution? {
 
 // One odd price can pull an average, so this looks for a car that the verdict hangs on.
 fn firmness(appraisal: Appraisal) -> Caution? {
+  claim (result is none) == (appraisal.estimate is none)
+
+  // It warns just when one more strike could change the verdict, or take it away.
+  claim if result is some(caution) {
+    caution.is_warning == any other in appraisal.comparisons {
+      not other.is_struck
+        and appraisal.if_toggled(other.car.id)?.verdict() != appraisal.estimate?.verdict()
+    }
+  }
+
   verdict = (try appraisal.estimate).verdict()
   for i, other in appraisal.comparisons {
     if other.is_struck { continue }

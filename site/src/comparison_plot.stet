@@ -99,10 +99,6 @@ fn readout(appraisal: Appraisal, pointed: Int?) -> Text {
   other = appraisal.comparisons.first_where(it => pointed == it.car.id)
     else return "Is one of these a poor comparison? Press its dot to strike it out."
   change = if other.is_struck { "Restoring it" } else { "Striking it out" }
-  outcome = match appraisal.if_toggled(other.car.id) {
-    some(estimate) => "makes the usual price {words.dollars(estimate.usual)}"
-    none => "leaves too few cars for a verdict"
-  }
-
+  outcome = words.foretell(appraisal, other.car.id)
   "{words.year_and_miles(other.car)} · {other.car.trim.label}. {change} {outcome}."
 }

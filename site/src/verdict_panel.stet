@@ -10,7 +10,7 @@ pub view VerdictPanel(appraisal: Appraisal) {
       <div>
         <dt>"Usual price"</dt>
         <dd id="usual">{appraisal.estimate.map(it => words.dollars(it.usual)) else "Unknown"}</dd>
-        <dd id="basis">{basis(appraisal)}</dd>
+        <dd id="basis">{words.basis(appraisal)}</dd>
       </div>
     </dl>
     <p class="outcome">
@@ -24,14 +24,4 @@ pub view VerdictPanel(appraisal: Appraisal) {
       </b>
     </p>
   </section>
-}
-
-fn basis(appraisal: Appraisal) -> Text {
-  original = appraisal.before_strikes() else return "Too few cars to say"
-  struck = appraisal.struck_count()
-  if struck == 0 {
-    return "Average of {appraisal.comparisons.size} adjusted prices"
-  }
-
-  "{words.dollars(original.usual)} before you struck out {struck}"
 }

@@ -44,6 +44,36 @@ pub fn gap(estimate: Estimate) -> Text {
   "{dollars(saving.abs())} ({estimate.percent_below().abs()}%) {side}"
 }
 
+// What goes under the usual price on a car's screen.
+pub fn basis(appraisal: Appraisal) -> Text {
+  spec strikes = appraisal.comparisons.count(other => other.is_struck)
+  claim if appraisal.before_strikes() is some(first) and strikes > 0 {
+    result == "{dollars(first.usual)} before you struck out {strikes}"
+  }
+
+  original = appraisal.before_strikes() else return "Too few cars to say"
+  struck = appraisal.struck_count()
+  if struck == 0 {
+    return "Average of {appraisal.comparisons.size} adjusted prices"
+  }
+
+  "{dollars(original.usual)} before you struck out {struck}"
+}
+
+// What a press on the comparison with this id would do.
+pub fn foretell(appraisal: Appraisal, id: Int) -> Text {
+  claim if appraisal.if_toggled(id) is some(next) {
+    result == "makes the usual price {dollars(next.usual)}"
+  } else {
+    not result.has('$')
+  }
+
+  match appraisal.if_toggled(id) {
+    some(estimate) => "makes the usual price {dollars(estimate.usual)}"
+    none => "leaves too few cars for a verdict"
+  }
+}
+
 pub fn why_no_verdict(appraisal: Appraisal) -> Text {
   count = appraisal.prices().size
   cars = if count == 0 {
