@@ -13,7 +13,7 @@ section .plot { height: clamp(16rem, 40vh, 24rem); margin-right: 2.3rem }
 .ring { --size: 0.55rem; border: 1.5px solid var(--muted-foreground); border-radius: 50%; background: var(--panel) }
 .disc { --size: 1.4rem; border-radius: 50%; background: var(--foreground) }
 
-.mark, .stem, .usual-line { position: absolute }
+.mark, .stem, .tether, .usual-line { position: absolute }
 .mark { translate: -50% 50% }
 .mark.diamond { z-index: 2; pointer-events: none; box-shadow: 0 0 0 6px color-mix(in srgb, var(--tone) 28%, transparent) }
 
@@ -41,6 +41,7 @@ section .plot { height: clamp(16rem, 40vh, 24rem); margin-right: 2.3rem }
 
 .stem { width: 1px; translate: -50%; background: var(--muted-foreground) }
 .stem.gap { width: 4px; background: var(--tone); opacity: 0.6 }
+.tether { height: 1px; translate: 0 50%; background: var(--muted-foreground) }
 
 .usual-line { inset-inline: 0; translate: 0 50%; border-top: 2px dashed var(--tone) }
 .usual-line span { position: absolute; left: 100%; translate: 0.3rem -55%; color: var(--tone); font-size: 0.78rem; font-weight: 700; white-space: nowrap }
@@ -49,5 +50,5 @@ section .plot { height: clamp(16rem, 40vh, 24rem); margin-right: 2.3rem }
 #readout { min-height: 2lh; color: var(--muted-foreground); font-size: 0.86rem }
 
 @media (prefers-reduced-motion: no-preference) {
-  .mark, .stem, .usual-line { transition: left 0.35s, bottom 0.35s, height 0.35s }
+  .mark, .stem, .tether, .usual-line { transition: left 0.35s, margin-left 0.35s, bottom 0.35s, width 0.35s, height 0.35s }
 }

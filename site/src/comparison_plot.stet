@@ -56,6 +56,7 @@ view Legend() {
 
 view ThisCar(appraisal: Appraisal, layout: PlotLayout) {
   live left = layout.left(appraisal.car)
+  live nudge = layout.nudge(appraisal.car)
   live asking = layout.prices.position(appraisal.car.price)
 
   if appraisal.estimate is some(estimate) {
@@ -63,20 +64,29 @@ view ThisCar(appraisal: Appraisal, layout: PlotLayout) {
     <div class="usual-line" style.bottom="{usual}%"><span>"Usual"</span></div>
     <Stem class="gap" left={@left} from={@asking} to={usual}/>
   }
-  <i class="mark diamond" style.left="{@left}%" style.bottom="{@asking}%"></i>
+  <Tether left={@left} bottom={@asking} nudge={@nudge}/>
+  <i
+    class="mark diamond"
+    style.left="{@left}%"
+    style.bottom="{@asking}%"
+    style.margin-left="{@nudge}px"
+  ></i>
 }
 
 view Dot(number: Int, other: Comparison, layout: PlotLayout, ...button) {
   live left = layout.left(other.car)
+  live nudge = layout.nudge(other.car)
   live asking = layout.prices.position(other.car.price)
   live adjusted = layout.prices.position(other.adjusted)
 
+  <Tether left={@left} bottom={@adjusted} nudge={@nudge}/>
   <Stem left={@left} from={@asking} to={@adjusted}/>
   <i class="mark ring" data-number={number} style.left="{@left}%" style.bottom="{@asking}%"></i>
   <button
     class="plain mark disc"
     style.left="{@left}%"
     style.bottom="{@adjusted}%"
+    style.margin-left="{@nudge}px"
     aria-label="Strike car {number}, at {words.dollars(other.adjusted)}"
     aria-pressed={other.is_struck}
     ...
@@ -92,6 +102,17 @@ view Stem(left: F64, from: F64, to: F64, ...i) {
     style.bottom="{min(from, to)}%"
     style.height="{(to - from).abs()}%"
     ...
+  ></i>
+}
+
+// Joins a mark that was nudged aside to its true place.
+view Tether(left: F64, bottom: F64, nudge: Int) {
+  <i
+    class="tether"
+    style.left="{left}%"
+    style.bottom="{bottom}%"
+    style.margin-left="{min(nudge, 0)}px"
+    style.width="{nudge.abs()}px"
   ></i>
 }
 

@@ -1,5 +1,5 @@
 // With their margins, car 49's axes run from 39,620 to 75,412 miles, and from $8,189 to $11,839.
-import test_tabs { css, open_tab }
+import test_tabs { BoundingBox, css, open_tab }
 import ./helpers { percent_of, place_of }
 
 with test_tabs
@@ -80,3 +80,43 @@ test "each press gives the price that was foretold, from twelve comparisons to n
   expect prices[7..]
     == ["$10,209", "$10,244", "$10,212", "$10,128", "$10,279", "$10,126", "$10,216", "$10,222"]
 }
+
+// Car 158's first and ninth comparisons are less than a pixel apart.
+test "the middle of each dot strikes out its own car, however crowded the plot is" {
+  set_time_limit(120s)
+  tab = open_tab("/cars/158")
+  tab.set_reduced_motion(true)
+  (width, height, axis) =
+    each((1280, 800, "By mileage"), (320, 480, "By mileage"), (320, 480, "By year"))
+  tab.resize(width, height)
+  tab.click(axis)
+  for number in 1..=12 {
+    tab.point_at(css("[data-number='{number}'] + .disc"), 11.0, 11.0)
+    tab.pointer_down()
+    tab.pointer_up()
+    expect tab.texts(css("td .struck .index")) == List.filled_by(number, i => "{i + 1}")
+  }
+}
+
+test "a mark that's nudged aside is tethered to its true place" {
+  set_time_limit(120s)
+
+  // Car 1635's own diamond would cover its eighth comparison.
+  tab = open_tab("/cars/1635")
+  tab.resize(320, 480)
+  plot = tab.bounding_box(css(".plot"))
+  expect plot.width >= 160.0 and plot.height >= 256.0
+
+  marks = tab.bounding_boxes(css(".mark.diamond, .mark.disc"))
+  (stems, tethers) = (tab.bounding_boxes(css(".stem")), tab.bounding_boxes(css(".tether")))
+  expect marks.size == 13 and tethers.size == 13
+  expect (middle(marks[0]) - middle(marks[8])).abs() >= 15.0
+  for i, tether in tethers {
+    (drawn, true_place) = (middle(marks[i]), middle(stems[i]))
+    expect (tether.x - min(drawn, true_place)).abs() < 0.1
+    expect (tether.x + tether.width - max(drawn, true_place)).abs() < 0.1
+    expect (tether.y + 0.5 - marks[i].y - marks[i].height / 2.0).abs() < 0.1
+  }
+}
+
+fn middle(box: BoundingBox) -> F64 { box.x + box.width / 2.0 }

@@ -4,7 +4,10 @@ import test_tabs { BrowserTab, css }
 // Reads a percentage such as `left` from an element's style, to the nearest whole one.
 pub fn percent_of(tab: BrowserTab, selector: Str, property: Str) -> Int {
   style = tab.attribute(css(selector), "style") else panic("it has no style")
-  rest = style.cut_text("{property}: ").1 else panic("its style lacks the property")
+
+  // The space tells `left` from `margin-left`.
+  spaced = " {style}"
+  rest = spaced.cut_text(" {property}: ").1 else panic("its style lacks the property")
   percent = rest.cut('%').0.to_float() else panic("that isn't a percentage")
   percent.round().to_int() else panic("that isn't finite")
 }

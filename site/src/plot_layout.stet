@@ -1,8 +1,13 @@
 // Where a car and its comparisons go on their plot.
 import ./appraisals { Appraisal }
 import ./cars { Car }
+import ./crowding { Spot }
 import ./scales { Scale, Tick }
 import ./words
+
+// The plot is at least this many pixels each way, on a screen that's 320 wide.
+const least_width = 160
+const least_height = 255
 
 pub table Across | label: Str {
   miles          | "By mileage"
@@ -10,7 +15,13 @@ pub table Across | label: Str {
 }
 
 // `cars` are in order of year. Most share one, so by year each car has a column to itself.
-pub type PlotLayout { across: Across, cars: List<Car>, miles: Scale, pub readonly prices: Scale }
+pub type PlotLayout {
+  across: Across,
+  cars: List<Car>,
+  miles: Scale,
+  pub readonly prices: Scale,
+  nudges: Map<Int, Int>,
+}
 
 // Struck comparisons count here too, so that no dot moves when one is pressed.
 pub fn PlotLayout.new(appraisal: Appraisal, across: Across) -> PlotLayout {
@@ -19,8 +30,27 @@ pub fn PlotLayout.new(appraisal: Appraisal, across: Across) -> PlotLayout {
   adjusted = appraisal.comparisons.map(other => other.adjusted)
   prices = Scale.covering(cars.map(car => Int(car.price)) + adjusted)
   miles = Scale.covering(cars.map(car => Int(car.miles)))
-  PlotLayout { across, cars, miles, prices }
+  nudges = if across is :miles { nudges_by_id(appraisal, miles, prices) } else { Map<Int, Int>() }
+  PlotLayout { across, cars, miles, prices, nudges }
 }
+
+// Comparable cars are often alike in both mileage and price, and one's mark would hide another's.
+fn nudges_by_id(appraisal: Appraisal, miles: Scale, prices: Scale) -> Map<Int, Int> {
+  var marks = appraisal.comparisons.map(other => (other.car, Int(other.adjusted)))
+  marks.push((appraisal.car, appraisal.car.price))
+  marks.sort_by(((car, _)) => car.miles)
+  spots = marks.map(((car, price)) => Spot {
+    x: miles.pixel(car.miles, least_width),
+    y: prices.pixel(price, least_height),
+  })
+
+  var nudges = Map<Int, Int>()
+  for i, nudge in crowding.nudges(spots) { nudges[marks[i].0.id] = nudge }
+  nudges
+}
+
+// How many pixels a car's dot or diamond is drawn to the right of its true place.
+pub fn PlotLayout.nudge(self, car: Car) -> Int { @nudges.get(car.id) else 0 }
 
 pub fn PlotLayout.left(self, car: Car) -> F64 {
   match @across {

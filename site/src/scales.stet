@@ -29,6 +29,11 @@ fn round_step(wanted: Int) -> Int {
 
 pub fn Scale.position(self, value: Int) -> F64 { F64(value - @low) * 100.0 / F64(@high - @low) }
 
+// The pixel that a value falls in, on an axis of this length.
+pub fn Scale.pixel(self, value: Int, length: Int) -> Int {
+  (value - @low) * length / (@high - @low)
+}
+
 pub fn Scale.ticks(self, describe: fn(Int) -> Text) -> List<Tick> {
   var ticks = List<Tick>()
   for n in @low.ceil_div(@step)..=@high.floor_div(@step) {
