@@ -27,6 +27,34 @@ test "by year, the cars take a column each, oldest first" {
   expect place_of(tab, ".mark.diamond") == (79, 7)
 }
 
+// Car 1069's axes run from 58,635 to 91,489 miles, and from $6,904 to $12,446.
+test "all of twelve comparisons are plotted, by mileage and by year" {
+  set_time_limit(120s)
+  tab = open_tab("/cars/1069")
+  rings = List.filled_by(12, i => ".ring[data-number='{i + 1}']")
+  dots = rings.map(ring => "{ring} + .disc")
+  expect tab.texts(css(".mark.disc")) == List.filled_by(12, i => "{i + 1}")
+  expect rings.map(ring => percent_of(tab, ring, "bottom"))
+    == [32, 57, 74, 58, 78, 68, 60, 51, 89, 28, 93, 70]
+  expect dots.map(dot => percent_of(tab, dot, "bottom"))
+    == [31, 56, 75, 59, 76, 63, 56, 47, 83, 33, 76, 61]
+  expect place_of(tab, ".mark.diamond") == (56, 7)
+  expect percent_of(tab, ".usual-line", "bottom") == 60
+  for marks in [rings, dots] {
+    expect marks.map(mark => percent_of(tab, mark, "left"))
+      == [54, 54, 62, 66, 45, 34, 34, 34, 25, 93, 49, 7]
+  }
+
+  // All but car 11 share this car's year.
+  tab.click("By year")
+  expect tab.texts(css(".x-tick")) == ["’21", "’22"]
+  expect place_of(tab, ".mark.diamond") == (27, 7)
+  for marks in [rings, dots] {
+    expect marks.map(mark => percent_of(tab, mark, "left"))
+      == [35, 42, 19, 12, 50, 58, 65, 73, 81, 4, 96, 88]
+  }
+}
+
 test "pressing dots moves the usual line, takes it away and brings it back" {
   tab = open_tab("/cars/49")
   expect percent_of(tab, ".usual-line", "bottom") == 73
