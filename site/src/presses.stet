@@ -67,8 +67,6 @@ proof fn same_totals(
     == b.comparisons.filter(in_b).sum(other => other.adjusted)
 
   (xs, ys) = (a.comparisons, b.comparisons)
-  prove xs.size == ys.size
-  prove every i in 0..xs.size { xs[i].car == ys[i].car }
   prove every i in 0..xs.size { xs[i].adjusted == ys[i].adjusted } by {
     adjusted_alike(xs[i], ys[i], a.car)
   }
@@ -80,8 +78,8 @@ proof fn adjusted_alike(a: Comparison, b: Comparison, car: Car) {
   require a.car == b.car and a.is_adjusted_to(car) and b.is_adjusted_to(car)
   claim a.adjusted == b.adjusted
 
-  prove a.for_year == b.for_year
-  prove a.for_miles == b.for_miles
+  // Only one whole number is left when the cents are dropped.
+  prove a.for_year == b.for_year and a.for_miles == b.for_miles
 }
 
 proof fn same_picks(

@@ -131,5 +131,4 @@ pub proof fn every_allowed_listing_is_found_once(
   allowed = appraised.filter(found => filters.allows(found.car))
   prove allowed.map(found => found.car)
     == appraised.map(found => found.car).filter(car => filters.allows(car))
-  permutation_map(find(appraised, filters, order), allowed, found => found.car)
 }
