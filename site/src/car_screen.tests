@@ -14,6 +14,19 @@ test "an opened car has the estimate on its card, though its comparisons are all
   expect tab.has_text(css("#scope"), "Arlo Pip listings without serious damage")
 }
 
+test "the market's first and last listings count on both screens, though the filters hide them" {
+  // These are compared with listing 1 and listing 2,000.
+  (id, query, usual) = each(
+    (73, "model=harvest&budget=8050&miles=123460", "$7,780"),
+    (33, "model=drover&budget=16000&miles=90046", "$15,992"),
+  )
+  tab = open_tab("/?{query}")
+  link = "a[href^='/cars/{id}?']"
+  expect tab.texts(css(".car:has({link}) .gap"))[0].ends_with("the usual {usual}")
+  tab.click(css(".car {link}"))
+  expect verdict(tab)[0] == usual
+}
+
 test "a dear car is said to be above the usual price" {
   expect verdict(open_tab("/cars/9"))
     == ["$27,316", "High price", "$2,784 (10%) above the usual price"]

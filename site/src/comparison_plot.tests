@@ -79,6 +79,16 @@ test "pointing at a dot or a row marks both, and says what a press would do" {
   expect tab.has_text(css("#readout"), "Striking it out leaves too few cars for a verdict.")
 }
 
+test "a dot foretells its press, and then shows that it's struck out" {
+  tab = open_tab("/cars/1069")
+  tab.hover("Strike car 9, at $11,487")
+  expect tab.texts(css(".disc.pointed, .pointed .index")) == ["9", "9"]
+  expect tab.texts(css("#readout"))
+    == ["2021 · 66,835 mi · Premium. Striking it out makes the usual price $10,107."]
+  tab.click("Strike car 9, at $11,487")
+  expect tab.texts(css("#usual, .disc[aria-pressed='true']")) == ["$10,107", "9"]
+}
+
 test "each press gives the price that was foretold, from twelve comparisons to none and back" {
   set_time_limit(120s)
   tab = open_tab("/cars/1069")
