@@ -27,6 +27,12 @@ pub fn Strikes.set(edit self, strike: Strike, is_struck: Bool) {
 
 // Strikes out or restores one of a car's comparisons, going by how the buyer saw it.
 pub fn Strikes.toggle(edit self, car: Car, other: Comparison) {
+  spec pressed = Strike { car: car.id, other: other.car.id }
+  claim @pairs.has(pressed) != other.is_struck
+  claim every pair: Strike {
+    pair == pressed or @pairs.has(pair) == (old @pairs).has(pair)
+  }
+
   @set(Strike { car: car.id, other: other.car.id }, not other.is_struck)
 }
 
