@@ -8,7 +8,8 @@ only in Chromium.
 - **Search** by body, budget, age, mileage, model and damage, and sort by the gap in percent or in
   dollars. The search is kept in the address, so it can be bookmarked or shared.
 - **Open a car** from its card, or from its dot on the chart, to see its comparisons plotted and
-  each one's adjustment worked out.
+  each one's adjustment worked out. Marks that might cover each other are nudged sideways, and a
+  line joins each to its true mileage. Their prices are never moved.
 - **Strike out** a poor comparison by its dot or its row, and the estimate follows. Your strikes are
   kept in your browser, count in the ranking, and change only that one car's estimate.
 
@@ -30,9 +31,11 @@ The brief leaves these numbers open, so they're our choices.
 2. Each one's price goes up by 7% for every year that it's older, and 3% for every 10,000 miles more
    that it has done. It goes down as much if it's newer or less driven. Both adjustments are shares
    of its own asking price, and each drops its cents, so +$699.93 is +$699 and −$699.93 is −$699.
-3. The usual price is the average of those that aren't struck out. A struck car isn't replaced.
-4. The gap is rounded to a whole percent. A price is *good* from 5% below usual and *great* from
-   12%, *high* from 5% above and *overpriced* from 12%, and otherwise *fair*.
+3. The usual price is the average of those that aren't struck out, to the nearest dollar, and half a
+   dollar goes up. A struck car isn't replaced.
+4. The gap is a share of the usual price, to the nearest whole percent, so 4.5% either way is 5%. A
+   price is *good* from 5% below usual and *great* from 12%, *high* from 5% above and *overpriced*
+   from 12%, and otherwise *fair*.
 
 Structural and flood damage are serious, and a cosmetic repair isn't. Nothing is adjusted for trim
 or for a seller's remark. One odd price can pull an average, so a car's screen says when its verdict
@@ -49,21 +52,37 @@ These are proved for any listings, strikes and filters, for calls that return.
 | With fewer than 5 comparisons left there's no estimate, and so no verdict. With 5 or more there's always one. | appraisals.stet |
 | Filtering and sorting never alter an estimate. That the screens appraise against the whole market is only tested. | search.stet |
 | Adding a car's own listing to the market doesn't change its estimate. Nor does adding a wreck for a sound car, or a sound car for a wreck. | fairness.stet |
-| The usual price is the average of the adjusted prices that count, to the nearest dollar. | appraisals.stet |
+| The comparisons are just those of step 1, closest first, and a tie goes to the earlier listing. | similarity.stet |
+| No listing counts twice among a car's comparisons, so long as the listings' ids differ. The page's 2,000 do. | similarity.stet, made_up.stet |
+| Each price is adjusted to the car that's being appraised, at the rates and with the rounding of step 2. | comparisons.stet, appraisals.stet |
+| An adjustment never goes the wrong way, and together they move a price by at most 30%. | comparisons.stet |
+| The usual price is the average of the adjusted prices that count, rounded as in step 3. | appraisals.stet |
 | No price is called good or great unless a comparison that counts is dearer once adjusted, nor high or overpriced unless one is cheaper. | appraisals.stet |
-| The verdicts begin at the percentages above. | verdicts.stet |
-| An adjustment never goes the wrong way, and together they move a price by at most 30%. The exact rates are only tested. | comparisons.stet |
-| No comparable car is passed over for one that's less alike. What's comparable, and how likeness is measured, are only tested. | similarity.stet |
-| The results have each car that the filters allow once, in order. By gap, those with no verdict come last. What a filter allows is only tested. | search.stet |
-| Striking out or restoring a comparison leaves the other strikes alone. | strikes.stet |
+| The gap is worded with the right dollars, percentage and side, and the verdicts begin at the percentages of step 4. | verdicts.stet, words.stet |
+| The results have each listing that the filters allow once, and no other. A car is hidden just when it breaks a filter. | search.stet |
+| The results are in order, and ties keep the listings' order. By gap, those with no verdict come last, and shares are compared to a millionth. | search.stet |
+| Striking out or restoring a comparison leaves the other strikes alone, and every other car's estimate. | strikes.stet, presses.stet |
+| A press gives the price that was foretold for it, or no verdict if that was foretold. This supposes that no other tab changes the strikes in between. | presses.stet, words.stet |
+| The price "before you struck out" is the one with no strikes, and Restore all brings it back. | presses.stet, words.stet |
+| The check for a close call warns just when one more strike could change the verdict or take it away. Its wording, and that it's listed, are only tested. | cautions.stet |
+| Nudging leaves any two marks at least 16 pixels apart, across or up. Turning cars into pixels for it is only tested. | crowding.stet |
 
 ## What's only tested
 
-No claim covers what the page draws or saves. Page tests read back the cards, counts, sums and
-charts, and compare them with figures worked out separately from the raw listings. They also try
-reloads, two tabs, full or unreadable storage, edited addresses, narrow screens and random presses.
-All 2,000 estimates, and those of generated markets, are compared with a plain version of the method
-in fairness.tests.
+The proofs stop at the values and phrases that the views are given. No claim covers what the page
+draws or saves, which car a control passes to the rules, or how `dollars` writes an amount.
+
+- Page tests read back the cards, pages, counts, sums and charts, and compare them with figures
+  worked out separately from the raw listings. They also try reloads, two tabs, full or unreadable
+  storage, edited addresses, narrow screens and random presses.
+- All 2,000 estimates, and those of generated markets, are compared with a plain version of the
+  method in fairness.tests.
+- Plots of six and of twelve comparisons are read back, and each dot of a crowded one is pressed, on
+  a laptop and on a phone 320 pixels wide. plot_layout.tests checks all 2,000 layouts, by mileage
+  and by year. Dots may overlap, but none covers another's middle or is nudged over 32 pixels.
+
+Nothing is proved never to panic. Indexes, sums and ranges that the compiler couldn't prove safe are
+checked as the page runs.
 
 ## The code
 
