@@ -65,7 +65,7 @@ These are proved for any listings, strikes and filters, for calls that return.
 | A press gives the price that was foretold for it, or no verdict if that was foretold. This supposes that no other tab changes the strikes in between. | presses.stet, words.stet |
 | The price "before you struck out" is the one with no strikes, and Restore all brings it back. | presses.stet, words.stet |
 | The check for a close call warns just when one more strike could change the verdict or take it away. Its wording, and that it's listed, are only tested. | cautions.stet |
-| Nudging leaves any two marks at least 16 pixels apart, across or up. Turning cars into pixels for it is only tested. | crowding.stet |
+| By mileage, nudging leaves any two marks at least 16 pixels apart, across or up. Placing cars on whole pixels for it is only tested. | crowding.stet |
 
 ## What's only tested
 
