@@ -1,5 +1,5 @@
 // The figures here were worked out from the raw listings, apart from the page's code.
-import test_tabs { BrowserTab, css, open_tab }
+import test_tabs { BrowserTab, css, open_blank_tab, open_tab }
 
 with test_tabs
 
@@ -123,6 +123,18 @@ test "two tabs share their strikes, and neither loses the other's" {
   first.click("Strike out car 9")
   second.click("Strike out car 3")
   expect verdict(first)[0] == "$10,011" and verdict(second)[0] == "$10,011"
+}
+
+test "strikes that the first release saved still count, until they're restored" {
+  tab = open_blank_tab()
+  tab.store(:local, "strikes", `{"pairs":[{"car":1069,"other":1972}]}`)
+  tab.visit("/cars/1069")
+  tab.click("Strike out car 9")
+  tab.reload()
+  expect tab.texts(css("td .struck .index")) == ["3", "9"]
+  tab.click("Restore all")
+  tab.reload()
+  expect verdict(tab)[0] == "$10,222"
 }
 
 test "saved strikes that can't be read are ignored" {
