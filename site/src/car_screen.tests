@@ -141,6 +141,7 @@ test "saved strikes that can't be read are ignored" {
   tab = open_tab("/cars/1069")
   tab.click("Strike out car 3")
   tab.store(:local, "strikes", "not JSON")
+  tab.store(:unsent, "strikes", "not JSON")
   tab.reload()
   tab.click("Strike out car 9")
   expect verdict(tab)[0] == "$10,107"

@@ -7,7 +7,10 @@ import ./made_up
 import ./search
 import ./strikes { Strikes }
 
-live saved_strikes = storage.slot("strikes", Strikes {})
+// The area :unsent outlasts a crash. The first release saved to :local, and those strikes stand in
+// until the buyer's next press.
+live first_release_strikes = storage.slot("strikes", Strikes {})
+live saved_strikes = storage.slot("strikes", @first_release_strikes.value, area: :unsent)
 
 pub live listings = made_up.listings()
 pub live appraised = search.appraise_all(@listings, @saved_strikes.value)
