@@ -1,5 +1,6 @@
 #!/usr/bin/env python3
 """The middle of a dot strikes out its own car, whatever size the buyer has set their text to."""
+import itertools
 import tempfile
 
 from support.chromium import Chromium, serve_site
@@ -11,9 +12,24 @@ REACHED = """[...document.querySelectorAll('.mark.disc')].map(dot => {
 })"""
 
 site = serve_site()
-with tempfile.TemporaryDirectory(ignore_cleanup_errors=True) as profile:
-    flags = ["--blink-settings=defaultFontSize=24", "--window-size=1280,2000"]
-    with Chromium(site, profile, *flags) as browser:
-        browser.open_car(158)
-        reached = browser.evaluate(REACHED)
-        assert reached == [str(number) for number in range(1, 13)], reached
+wrong = []
+for text_size in [12, 16, 20, 24, 32]:
+    flags = [f"--blink-settings=defaultFontSize={text_size}", "--force-prefers-reduced-motion"]
+    with (
+        tempfile.TemporaryDirectory(ignore_cleanup_errors=True) as profile,
+        Chromium(site, profile, *flags, "--hide-scrollbars") as browser,
+    ):
+        # These have twelve comparisons each, some of them crowded.
+        for car in [158, 1069, 1635]:
+            browser.open_car(car)
+
+            # The page is made for windows of at least 320 pixels and 20 rem.
+            narrowest = max(320, 20 * text_size)
+            for width, axis in itertools.product([narrowest, 1280], ["By mileage", "By year"]):
+                browser.resize(width, 3000)
+                browser.click(axis)
+                browser.expect_texts(".segmented [aria-pressed=true]", [axis])
+                if browser.evaluate(REACHED) != [str(number) for number in range(1, 13)]:
+                    wrong.append(f"car {car}, {axis}, {width} wide, with text of {text_size}")
+
+assert not wrong, "\n".join(wrong)

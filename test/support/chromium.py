@@ -89,6 +89,10 @@ class Chromium:
         self.call("Page.navigate", url=f"{self.site}/cars/{car}")
         self.expect_texts("tbody tr:first-child .index", ["1"])
 
+    def resize(self, width, height):
+        size = {"width": width, "height": height, "deviceScaleFactor": 1, "mobile": False}
+        self.call("Emulation.setDeviceMetricsOverride", **size)
+
     def click(self, label):
         self.evaluate(
             "[...document.querySelectorAll('button')]"
