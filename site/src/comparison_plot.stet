@@ -69,7 +69,7 @@ view ThisCar(appraisal: Appraisal, layout: PlotLayout) {
     class="mark diamond"
     style.left="{@left}%"
     style.bottom="{@asking}%"
-    style.margin-left="{@nudge}px"
+    style.margin-left="{rems(@nudge)}rem"
   ></i>
 }
 
@@ -86,7 +86,7 @@ view Dot(number: Int, other: Comparison, layout: PlotLayout, ...button) {
     class="plain mark disc"
     style.left="{@left}%"
     style.bottom="{@adjusted}%"
-    style.margin-left="{@nudge}px"
+    style.margin-left="{rems(@nudge)}rem"
     aria-label="Strike car {number}, at {words.dollars(other.adjusted)}"
     aria-pressed={other.is_struck}
     ...
@@ -111,10 +111,13 @@ view Tether(left: F64, bottom: F64, nudge: Int) {
     class="tether"
     style.left="{left}%"
     style.bottom="{bottom}%"
-    style.margin-left="{min(nudge, 0)}px"
-    style.width="{nudge.abs()}px"
+    style.margin-left="{rems(min(nudge, 0))}rem"
+    style.width="{rems(nudge.abs())}rem"
   ></i>
 }
+
+// The marks grow with the reader's text, so the room between them has to as well.
+fn rems(pixels: Int) -> F64 { F64(pixels) / 16.0 }
 
 fn readout(appraisal: Appraisal, pointed: Int?) -> Text {
   other = appraisal.comparisons.first_where(it => pointed == it.car.id)

@@ -1,4 +1,4 @@
-// Where a car and its comparisons go on their plot.
+// Where a car and its comparisons go on their plot. Pixels here are sixteenths of a rem.
 import ./appraisals { Appraisal }
 import ./cars { Car }
 import ./crowding { Spot }
