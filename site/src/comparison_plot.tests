@@ -158,3 +158,16 @@ test "a mark that's nudged aside is tethered to its true place" {
 }
 
 fn middle(box: BoundingBox) -> F64 { box.x + box.width / 2.0 }
+
+test "a second press in the same place takes a strike back" {
+  set_time_limit(120s)
+  tab = open_tab("/cars/49")
+  tab.resize(1160, 800)
+  tab.click("Strike out car 1")
+  tab.point_at(css("[data-number='2'] + .disc"), 11.0, 11.0)
+  for struck in ["1 2", "1"] {
+    tab.pointer_down()
+    tab.pointer_up()
+    expect tab.texts(css("td .struck .index")).join(" ") == struck
+  }
+}
