@@ -1,5 +1,5 @@
 // With their margins, car 49's axes run from 39,620 to 75,412 miles, and from $8,189 to $11,839.
-import test_tabs { BoundingBox, css, open_tab }
+import test_tabs { BoundingBox, BrowserTab, css, open_tab }
 import ./helpers { percent_of, place_of }
 
 with test_tabs
@@ -170,4 +170,29 @@ test "a second press in the same place takes a strike back" {
     tab.pointer_up()
     expect tab.texts(css("td .struck .index")).join(" ") == struck
   }
+}
+
+test "at any width, the plot and the rows stay where they are as the verdict changes" {
+  set_time_limit(120s)
+
+  // Car 1910's mileages have six digits, and so the longest wording.
+  tab = open_tab("/cars/{each(158, 1910)}")
+  at_first = tops_by_width(tab)
+  for number in 1..=8 {
+    tab.press_in(css("[data-number='{number}'] + .disc"), "enter")
+    expect tops_by_width(tab) == at_first
+  }
+
+  expect tab.is_visible("No verdict")
+}
+
+// The window is too tall to scroll.
+fn tops_by_width(tab: BrowserTab) -> List<(Int, List<F64>)> {
+  var tops = List<(Int, List<F64>)>()
+  for width in [320, 340, 360, 390, 430, 600, 1160, 1280] {
+    tab.resize(width, 3000)
+    tops.push((width, tab.bounding_boxes(css(".plot, tbody")).map(box => box.y.round())))
+  }
+
+  tops
 }
