@@ -6,6 +6,13 @@ dd { font-size: clamp(1.4rem, 3vw, 2rem); font-weight: 700; letter-spacing: -0.0
 
 .outcome { display: flex; align-items: center; gap: 0.6rem; color: var(--tone); font-size: clamp(0.8rem, 2.5vw, 1rem) }
 
+/* Words that a strike can make wrap have room for it, so that nothing moves from under the pointer. */
+.outcome { min-height: 2lh }
+
+@media (width < 24rem) {
+  #basis { min-height: 2lh }
+}
+
 /* The verdict stays in view, so that the buyer can watch it change from any row of the table. */
 @media (height >= 32rem) {
   section { position: sticky; top: 0.25rem; z-index: 5; box-shadow: 0 4px 14px #0001 }
