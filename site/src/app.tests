@@ -59,3 +59,14 @@ test "pressing things at random breaks nothing" {
   open_tab("/").run_random_steps(40)
   open_tab("/cars/49").run_random_steps(40)
 }
+
+test "the verdict doesn't hide a row that's reached by the keyboard" {
+  set_time_limit(120s)
+  tab = open_tab("/cars/158")
+  tab.resize(1024, 700)
+  tab.focus("Strike out car 12")
+  for _ in 0..14 { tab.press("shift+tab") }
+  expect tab.is_focused("Strike out car 5")
+  verdict = tab.bounding_box(css("[aria-label=Verdict]"))
+  expect not tab.bounding_box("Strike out car 5").overlaps(verdict)
+}
