@@ -70,3 +70,27 @@ test "the verdict doesn't hide a row that's reached by the keyboard" {
   verdict = tab.bounding_box(css("[aria-label=Verdict]"))
   expect not tab.bounding_box("Strike out car 5").overlaps(verdict)
 }
+
+test "each of a car's controls is in view when it has the focus, going down or back up" {
+  set_time_limit(180s)
+  tab = open_tab("/cars/158")
+  (width, height) = each((320, 568), (1024, 700), (1280, 600))
+  tab.resize(width, height)
+  tab.focus("Back to results")
+  var hidden = List<Text>()
+  for (key, last) in [("tab", "Strike out car 12"), ("shift+tab", "Back to results")] {
+    while not tab.is_focused(last) {
+      tab.press(key)
+
+      // The table as a whole is a stop too, and may be taller than the window.
+      focused = css(":is(a, button):focus")
+      if tab.count(focused) == 0 { continue }
+      (box, verdict) = (tab.bounding_box(focused), tab.bounding_box(css("[aria-label=Verdict]")))
+      if box.overlaps(verdict) or not 0.0 < box.y + box.height / 2.0 < F64(height) {
+        hidden.push(tab.name_of(focused))
+      }
+    }
+  }
+
+  expect hidden == []
+}
