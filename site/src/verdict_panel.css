@@ -16,4 +16,7 @@ dd { font-size: clamp(1.4rem, 3vw, 2rem); font-weight: 700; letter-spacing: -0.0
 /* The verdict stays in view, so that the buyer can watch it change from any row of the table. */
 @media (height >= 32rem) {
   section { position: sticky; top: 0.25rem; z-index: 5; box-shadow: 0 4px 14px #0001 }
+
+  /* A control that gets the focus is scrolled clear of it. */
+  :global(html:has(#usual)) { scroll-padding-top: 11rem }
 }
