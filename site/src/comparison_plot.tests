@@ -196,3 +196,13 @@ fn tops_by_width(tab: BrowserTab) -> List<(Int, List<F64>)> {
 
   tops
 }
+
+test "a row that's reached by the keyboard foretells its own press, wherever the pointer rests" {
+  tab = open_tab("/cars/1069")
+  tab.hover("Strike out car 3")
+  tab.focus("Strike out car 9")
+  expect tab.texts(css("#readout"))
+    == ["2021 · 66,835 mi · Premium. Striking it out makes the usual price $10,107."]
+  tab.press("enter")
+  expect tab.texts(css("#usual")) == ["$10,107"]
+}
