@@ -206,3 +206,28 @@ test "a row that's reached by the keyboard foretells its own press, wherever the
   tab.press("enter")
   expect tab.texts(css("#usual")) == ["$10,107"]
 }
+
+type Gesture = hover | focus | click
+type Number = Int where 1 <= it <= 3
+data Move { gesture: Gesture, number: Number, is_on_dot: Bool }
+
+test "the car that's marked and foretold is the one that the buyer turned to last" (
+  moves: (Move, Move, Move),
+) {
+  set_time_limit(120s)
+  tab = open_tab("/cars/49")
+  for move in [moves.0, moves.1, moves.2] {
+    row = "tbody tr:nth-child({move.number})"
+    target =
+      css(if move.is_on_dot { "[data-number='{move.number}'] + .disc" } else { "{row} .toggle" })
+    match move.gesture {
+      :hover => tab.hover(target)
+      :focus if tab.is_focused(target) => continue
+      :focus => tab.focus(target)
+      :click => tab.click(target)
+    }
+
+    expect tab.texts(css(".disc.pointed, .pointed .index")) == List.filled(2, "{move.number}")
+    expect tab.texts(css("#readout"))[0].starts_with(tab.texts(css("{row} a"))[0])
+  }
+}
