@@ -4,6 +4,7 @@ import ./chart { Chart }
 import ./comparisons { Comparison }
 import ./market
 import ./plot_layout { Across, PlotLayout }
+import ./pointing
 import ./words
 
 // `pointed` is the id of the comparison that the pointer or the focus is on.
@@ -35,10 +36,10 @@ pub view ComparisonPlot(appraisal: Appraisal, edit pointed: Int?) {
           layout={@layout}
           class.pointed={@pointed == other.car.id}
           on.click={market.toggle(appraisal.car, other)}
-          on.pointerenter={@pointed = other.car.id}
-          on.pointerleave={@pointed = none}
+          on.pointermove={@pointed = other.car.id}
+          on.pointerleave={pointing.leave(edit @pointed, other.car.id)}
           on.focus={@pointed = other.car.id}
-          on.blur={@pointed = none}
+          on.blur={pointing.leave(edit @pointed, other.car.id)}
         />
       }
     </Chart>

@@ -231,3 +231,25 @@ test "the car that's marked and foretold is the one that the buyer turned to las
     expect tab.texts(css("#readout"))[0].starts_with(tab.texts(css("{row} a"))[0])
   }
 }
+
+test "a row keeps its mark as the keyboard scrolls other rows under the pointer" {
+  set_time_limit(120s)
+  tab = open_tab("/cars/1069")
+  tab.resize(1280, 600)
+  tab.click("Strike out car 1")
+  for number in 2..=12 {
+    for _ in 0..2 { tab.press("tab") }
+    expect tab.texts(css(".pointed .index")) == ["{number}"]
+  }
+
+  expect tab.bounding_box(css("h1")).y < 0.0
+  tab.focus("Back to results")
+  expect tab.count(css(".pointed")) == 0
+}
+
+test "a row that's pressed after a dot is marked" {
+  tab = open_tab("/cars/49")
+  tab.click("Strike car 1, at $11,578")
+  tab.click("Restore car 1")
+  expect tab.texts(css(".disc.pointed, .pointed .index")) == ["1", "1"]
+}

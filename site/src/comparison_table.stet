@@ -8,6 +8,7 @@ import ./badges { Notes }
 import ./cars { Car }
 import ./comparisons { Comparison }
 import ./market
+import ./pointing
 import ./similarity { max_miles_apart, max_years_apart }
 import ./words
 
@@ -64,8 +65,10 @@ pub view ComparisonTable(appraisal: Appraisal, edit pointed: Int?) {
           index={index}
           row={row}
           class.pointed={@pointed == other.car.id}
-          on.pointerenter={@pointed = other.car.id}
-          on.pointerleave={@pointed = none}
+          on.pointermove={@pointed = other.car.id}
+          on.pointerleave={pointing.leave(edit @pointed, other.car.id)}
+          on.focusin={@pointed = other.car.id}
+          on.focusout={pointing.leave(edit @pointed, other.car.id)}
         >
           view cell(shown, field) {
             match field {
