@@ -174,3 +174,23 @@ test "restoring one car's comparisons leaves another car's strikes" {
   tab.visit("/cars/1069")
   expect verdict(tab)[0] == "$10,107"
 }
+
+test "each verdict has its own name and color, on a car's card and on its screen" {
+  (id, query, name, tone) = each(
+    (5, "model=drover&age=4&budget=12750", "Great price", "great"),       // 14% below
+    (2, "model=finch&age=2&budget=11600", "Good price", "good"),          // 5% below
+    (1, "model=harvest&age=11&budget=8800", "Fair price", "fair"),        // 2% below
+    (3, "model=finch&age=7&budget=10750", "High price", "high"),          // 5% above
+    (11, "model=heron&miles=46763&budget=20300", "Overpriced", "steep"),  // 12% above
+    (74, "model=harvest&age=6&budget=9400", "No verdict", "none"),
+  )
+  tab = open_tab("/?{query}")
+  (link, badge) = ("a[href^='/cars/{id}?']", ".verdict[data-verdict={tone}]")
+  expect tab.texts(css(".car:has({link}) {badge}")) == [name]
+  tab.click(css(".car {link}"))
+  expect tab.texts(css(".outcome {badge}")) == [name]
+}
+
+test "a damaged car's own screen names its damage" {
+  expect open_tab("/cars/49").texts(css(".about .danger")) == ["Flood damage"]
+}

@@ -27,6 +27,12 @@ test "a bargain that hangs on one dear car names that car" {
   ]
 }
 
+test "a close call names a car by its number in the table, which a strike doesn't change" {
+  market = finches([10_000, 10_000, 16_000, 10_000, 10_000, 10_000, 10_000])
+  expect said_of(finch(9), market, [1])[1]
+    == "It's a close call. Without car 3, it would be “Fair price”."
+}
+
 test "trim is mentioned only when most of the cars that count differ the same way" {
   half_base = alike.map(car => Car { ..car, trim: if car.id <= 4 { :base } else { :comfort } })
   expect said_of(finch(9), half_base).size == 2

@@ -36,3 +36,10 @@ test "pointing at a dot names its car, and pressing opens it" {
   tab.pointer_up()
   expect tab.address().starts_with("/cars/1069?")
 }
+
+test "a damaged car's dot names its damage" {
+  // This finds only car 49.
+  tab = open_tab("/?model=meridian&budget=8450&miles=55765")
+  tab.point_at(scatter, 50.0, 8.0)
+  expect tab.texts(css(".callout .danger")) == ["Flood damage"]
+}

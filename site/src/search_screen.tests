@@ -66,3 +66,25 @@ test "the pages together list each car that the filters allow once, in order" {
   expect listed == expected.map(car => "{car.miles.with_commas()} mi · {car.trim.label} · Coupe")
   expect tab.is_disabled("Next page")
 }
+
+test "a car's strikes count under every filter" {
+  tab = open_tab("/cars/1069")
+  tab.click("Strike out car 9")
+  query = each("body=hatchback", "model=pip", "age=6", "miles=77066", "budget=7300", "damage=hide")
+  tab.visit("/?{query}")
+  expect tab.texts(css(".car .gap"))[0] == "$2,807 (28%) below the usual $10,107"
+  expect tab.texts(css(".pick span"))[0] == "$2,807 (28%) below usual"
+  expect tab.count(css(".car:first-child .other")) == 11
+}
+
+test "each order is offered by a name that says what comes first" {
+  tab = open_tab("/")
+  (order, name) = each(
+    ("percent", "Furthest below usual (%)"),
+    ("dollars", "Furthest below usual ($)"),
+    ("price", "Lowest price"),
+    ("age", "Newest"),
+    ("miles", "Fewest miles"),
+  )
+  expect tab.count(css("option[value={order}]", text: name)) == 1
+}
