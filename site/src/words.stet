@@ -65,7 +65,7 @@ pub fn foretell(appraisal: Appraisal, id: Int) -> Text {
   claim if appraisal.if_toggled(id) is some(next) {
     result == "makes the usual price {dollars(next.usual)}"
   } else {
-    not result.has('$')
+    result == "leaves too few cars for a verdict"
   }
 
   match appraisal.if_toggled(id) {
