@@ -14,13 +14,34 @@ only in Chromium.
   kept in your browser, count in the ranking, and change only that one car's estimate.
 
 ```sh
-stet run --watch    # serves the page
-stet prove          # proves the claims
-stet test           # runs the tests, some of them in Chromium
-stet release        # writes the site to site/dist
+stet run --watch     # serves the page
+stet prove           # proves the claims
+stet test            # runs the tests, some of them in Chromium
+stet test --scripts  # also runs those in test/, which need python3 and chromium on the PATH
+stet release         # writes the site to site/dist
 ```
 
 A host has to serve the site at its top, and answer addresses such as `/cars/49` with index.html.
+
+## Questions for the owner
+
+The brief doesn't settle these, and every claim below allows them. The first two can mislead a
+buyer, so please decide them before a release.
+
+1. **Should the usual price be the median?** It's the average, so one dear comparison can make a
+   bargain. /cars/460 is a "Good price" though 4 of its 6 comparisons are cheaper once adjusted, and
+   so is /cars/1464, with 7 of 12. Their screens warn of a close call, and their cards don't. A
+   median would prevent that, but would respond less to a strike.
+2. **Should prices be adjusted for trim, and flood damage be kept apart from structural?** The brief
+   adjusts only for mileage and year. So on average a Base car is 4% below usual and a Premium one 6%
+   above, and a flooded car is 4% below and a structurally damaged one 4% above. Keeping them apart
+   would leave more cars with no verdict.
+3. **Should the overview say when strikes have changed a gap?** A card does. "Furthest below usual"
+   and the chart show the changed gap with no such note.
+4. **Should the budget go past $40,000?** The slider's next stop is Any, and 8 cars cost more.
+5. **Is the plot's crowding acceptable?** Dots can partly overlap, and a wide screen gets a phone's
+   nudges. At 320 pixels, about a quarter of the plots by year have labels that run together. The
+   alternative is to measure the plot, and lay it out for each width.
 
 ## How a verdict is reached
 
@@ -58,14 +79,14 @@ These are proved for any listings, strikes and filters, for calls that return.
 | An adjustment never goes the wrong way, and together they move a price by at most 30%. | comparisons.stet |
 | The usual price is the average of the adjusted prices that count, rounded as in step 3. | appraisals.stet |
 | No price is called good or great unless a comparison that counts is dearer once adjusted, nor high or overpriced unless one is cheaper. | appraisals.stet |
-| The gap is worded with the right dollars, percentage and side, and the verdicts begin at the percentages of step 4. | verdicts.stet, words.stet |
+| The gap is worded with the right dollars, percentage and side, and the verdicts begin at the percentages of step 4. Their names and colors are only tested. | verdicts.stet, words.stet |
 | The results have each listing that the filters allow once, and no other. A car is hidden just when it breaks a filter. | search.stet |
 | The results are in order, and ties keep the listings' order. By gap, those with no verdict come last, and shares are compared to a millionth. | search.stet |
 | Striking out or restoring a comparison leaves the other strikes alone, and every other car's estimate. | strikes.stet, presses.stet |
-| A press gives the price that was foretold for it, or no verdict if that was foretold. This supposes that no other tab changes the strikes in between. | presses.stet, words.stet |
+| A press gives the price that was foretold for it, or no verdict if that was foretold. This supposes that no other tab changes the strikes in between. Which car is foretold is only tested. | presses.stet, words.stet |
 | The price "before you struck out" is the one with no strikes, and Restore all brings it back. | presses.stet, words.stet |
 | The check for a close call warns just when one more strike could change the verdict or take it away. Its wording, and that it's listed, are only tested. | cautions.stet |
-| By mileage, nudging leaves any two marks at least 16 pixels apart, across or up. Placing cars on whole pixels for it is only tested. | crowding.stet |
+| By mileage, nudging leaves any two marks at least 16 pixels apart, across or up. Placing cars on whole pixels for it, how far they move, and that this clears a dot are only tested. | crowding.stet |
 
 ## What's only tested
 
@@ -80,6 +101,10 @@ draws or saves, which car a control passes to the rules, or how `dollars` writes
 - Plots of six and of twelve comparisons are read back, and each dot of a crowded one is pressed, on
   a laptop and on a phone 320 pixels wide. plot_layout.tests checks all 2,000 layouts, by mileage
   and by year. Dots may overlap, but none covers another's middle or is nudged over 32 pixels.
+  Those are pixels at the usual size of text, and test/text_size.py tries four other sizes.
+- On a car's screen, a strike moves neither the plot nor the rows, the control that has the focus is
+  in view, and the foretold price is for the car that the pointer or the keyboard came to last.
+- test/crash.py kills the browser three seconds after each kind of press, and finds the change kept.
 
 Nothing is proved never to panic. Indexes, sums and ranges that the compiler couldn't prove safe are
 checked as the page runs.
