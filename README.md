@@ -23,44 +23,41 @@ stet release         # writes the site to site/dist
 
 A host has to serve the site at its top, and answer addresses such as `/cars/49` with index.html.
 
-## Questions for the owner
-
-The brief doesn't settle these, and every claim below allows them. The first two can mislead a
-buyer, so please decide them before a release.
-
-1. **Should the usual price be the median?** It's the average, so one dear comparison can make a
-   bargain. /cars/460 is a "Good price" though 4 of its 6 comparisons are cheaper once adjusted, and
-   so is /cars/1464, with 7 of 12. Their screens warn of a close call, and their cards don't. A
-   median would prevent that, but would respond less to a strike.
-2. **Should prices be adjusted for trim, and flood damage be kept apart from structural?** The brief
-   adjusts only for mileage and year. So on average a Base car is 4% below usual and a Premium one 6%
-   above, and a flooded car is 4% below and a structurally damaged one 4% above. Keeping them apart
-   would leave more cars with no verdict.
-3. **Should the overview say when strikes have changed a gap?** A card does. "Furthest below usual"
-   and the chart show the changed gap with no such note.
-4. **Should the budget go past $40,000?** The slider's next stop is Any, and 8 cars cost more.
-5. **Is the plot's crowding acceptable?** Dots can partly overlap, and a wide screen gets a phone's
-   nudges. At 320 pixels, about a quarter of the plots by year have labels that run together. The
-   alternative is to measure the plot, and lay it out for each width.
-
 ## How a verdict is reached
 
-The brief leaves these numbers open, so they're our choices.
+The brief leaves these numbers open. The rate for trim is the owner's, and the rest are our choices.
 
 1. A car's comparisons are the closest 12 listings of the same model, within 3 years and 30,000
-   miles. A year apart counts as 12,000 miles apart, and ties go to the earlier listing.
-2. Each one's price goes up by 7% for every year that it's older, and 3% for every 10,000 miles more
-   that it has done. It goes down as much if it's newer or less driven. Both adjustments are shares
-   of its own asking price, and each drops its cents, so +$699.93 is +$699 and −$699.93 is −$699.
+   miles. A year apart counts as 12,000 miles apart, and ties go to the earlier listing. Trim plays
+   no part in this.
+2. Each one's price goes up by 7% for every year that it's older, 3% for every 10,000 miles more
+   that it has done, and 5% for every level that its trim is lower: Base, Comfort, Premium. It goes
+   down as much if it's newer, less driven or of a higher trim. All three adjustments are shares of
+   its own asking price, and each drops its cents, so +$699.93 is +$699 and −$699.93 is −$699. Two
+   levels of trim are one adjustment of 10%.
 3. The usual price is the average of those that aren't struck out, to the nearest dollar, and half a
    dollar goes up. A struck car isn't replaced.
 4. The gap is a share of the usual price, to the nearest whole percent, so 4.5% either way is 5%. A
    price is *good* from 5% below usual and *great* from 12%, *high* from 5% above and *overpriced*
    from 12%, and otherwise *fair*.
 
-Structural and flood damage are serious, and a cosmetic repair isn't. Nothing is adjusted for trim
-or for a seller's remark. One odd price can pull an average, so a car's screen says when its verdict
-hangs on a single comparison. Ages are counted from 2027.
+Structural and flood damage are serious, and a cosmetic repair isn't. The two serious kinds are
+compared with each other, since parting them would leave more cars with no verdict. Nothing is
+adjusted for a seller's remark. Ages are counted from 2027.
+
+One odd price can pull an average, so a car's screen says when its verdict hangs on a single
+comparison. Its card warns when more than half of the adjusted prices that count are below a good or
+great price ("But 7 of these 12 are cheaper"), or above a high or overpriced one ("But 6 of these 11
+cost more"). An equal price is on neither side. The warning changes no verdict and no ranking.
+
+## The filters and the charts
+
+- The budget goes to $60,000 in steps of $1,000, and then to Any.
+- With bodies chosen, the Model list offers Any and their models alone. A model that's already
+  chosen stays chosen and listed, so that the buyer sees why nothing is found.
+- "Furthest below usual", "Cheapest" and the chart's callout add "you struck out N" for a car with
+  strikes.
+- A plot's dots may partly overlap, and a wide screen gets a phone's nudges.
 
 ## The rules, and what's proved
 
