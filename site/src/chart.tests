@@ -1,4 +1,6 @@
 import test_tabs { BrowserTab, css, open_tab }
+import ./helpers { middle }
+import ./made_up
 
 with test_tabs
 
@@ -28,4 +30,45 @@ test "on a small phone, no two of the overview's prices touch" {
   tab = open_tab("/?model=tind&age=9&budget=20000")
   tab.resize(320, 800)
   expect touching_labels(tab) == []
+}
+
+type CarId = Int where 1 <= it <= 2000
+type PhoneWidth = Int where 320 <= it <= 480
+
+test "a plot's labels never touch, and each year's is under that year's cars" (
+  id: CarId,
+  phone: PhoneWidth,
+) {
+  set_time_limit(120s)
+  tab = open_tab("/cars/{id}")
+  if tab.is_visible("No listed car is close enough to compare.") { return }
+  tab.resize(phone, 800)
+  expect touching_labels(tab) == []
+  tab.click("By year")
+
+  // The heading and the rows begin with a year, and are in the same order as the marks.
+  years = tab.texts(css("h1, td a")).map(title => "’{title[2..4]}")
+  for width in [320, Int(phone), 1160] {
+    tab.resize(width, 800)
+    expect touching_labels(tab) == []
+    marks = tab.bounding_boxes(css(".mark.diamond, .mark.disc"))
+    plotted = List.filled_by(marks.size, i => (middle(marks[i]), years[i]))
+    above = tab.bounding_boxes(css(".x-tick span"))
+      .filter_map(label => plotted.min_by(((x, _)) => (x - middle(label)).abs()))
+    expect tab.texts(css(".x-tick span")) == above.map(((_, year)) => year)
+  }
+
+  // A laptop has room for them all.
+  expect Set.of(tab.texts(css(".x-tick span"))) == Set.of(years)
+}
+
+test "the overview's prices never touch, however narrow the search" (id: CarId, phone: PhoneWidth) {
+  set_time_limit(120s)
+  car = made_up.listings()[id - 1]
+  tab = open_tab("/?model={car.model.name}&age={car.age()}&miles={car.miles}&budget={car.price}")
+  if tab.count(css(".scatter")) == 0 { return }
+  for width in [320, Int(phone), 1024] {
+    tab.resize(width, 800)
+    expect touching_labels(tab) == []
+  }
 }

@@ -1,6 +1,6 @@
 // With their margins, car 49's axes run from 39,620 to 75,412 miles, and from $8,189 to $11,839.
-import test_tabs { BoundingBox, BrowserTab, css, open_tab }
-import ./helpers { percent_of, place_of }
+import test_tabs { BrowserTab, css, open_tab }
+import ./helpers { middle, percent_of, place_of }
 
 with test_tabs
 
@@ -156,8 +156,6 @@ test "a mark that's nudged aside is tethered to its true place" {
     expect (tether.y + 0.5 - marks[i].y - marks[i].height / 2.0).abs() < 0.1
   }
 }
-
-fn middle(box: BoundingBox) -> F64 { box.x + box.width / 2.0 }
 
 test "a second press in the same place takes a strike back" {
   set_time_limit(120s)

@@ -1,5 +1,5 @@
 // Helpers for the page's tests.
-import test_tabs { BrowserTab, css }
+import test_tabs { BoundingBox, BrowserTab, css }
 
 // Reads a percentage such as `left` from an element's style, to the nearest whole one.
 pub fn percent_of(tab: BrowserTab, selector: Str, property: Str) -> Int {
@@ -15,3 +15,5 @@ pub fn percent_of(tab: BrowserTab, selector: Str, property: Str) -> Int {
 pub fn place_of(tab: BrowserTab, selector: Str) -> (Int, Int) {
   (percent_of(tab, selector, "left"), percent_of(tab, selector, "bottom"))
 }
+
+pub fn middle(box: BoundingBox) -> F64 { box.x + box.width / 2.0 }
