@@ -58,6 +58,8 @@ cost more"). An equal price is on neither side. The warning changes no verdict a
 - "Furthest below usual", "Cheapest" and the chart's callout add "you struck out N" for a car with
   strikes.
 - A plot's dots may partly overlap, and a wide screen gets a phone's nudges.
+- The labels across a chart never touch. Where there's no room, a year with few cars loses its
+  label, and so does every second price or mileage. Each year that's shown is under its own cars.
 
 ## The rules, and what's proved
 

@@ -17,10 +17,12 @@ fn touching_labels(tab: BrowserTab) -> List<Text> {
 
 test "on a small phone, no two year labels touch" {
   set_time_limit(120s)
-  tab = open_tab("/cars/{each(173, 166)}")
+  (id, shown) = each((173, "’18 ’19 ’20 ’21"), (166, "’16 ’17 ’18 ’19 ’20"), (999, "’19 ’20"))
+  tab = open_tab("/cars/{id}")
   tab.resize(320, 800)
   tab.click("By year")
   expect touching_labels(tab) == []
+  expect tab.texts(css(".x-tick span")).join(" ") == shown
 }
 
 test "on a small phone, no two of the overview's prices touch" {
@@ -28,7 +30,11 @@ test "on a small phone, no two of the overview's prices touch" {
 
   // The cars with a verdict here are at $19,500 and $19,550.
   tab = open_tab("/?model=tind&age=9&budget=20000")
+  expect tab.texts(css(".x-tick span")).size == 6
   tab.resize(320, 800)
+  expect touching_labels(tab) == []
+  expect tab.texts(css(".x-tick span")) == ["$19,500", "$19,520", "$19,540"]
+  tab.visit("/?model=anvil&age=9&miles=51093&budget=24500")
   expect touching_labels(tab) == []
 }
 

@@ -59,14 +59,17 @@ pub fn PlotLayout.left(self, car: Car) -> F64 {
   }
 }
 
-// A year's tick is at the left edge of its first column.
+// A year's tick is at the left edge of its first column, and its label has that year's columns to
+// fit in. Nothing follows the last year's, so it can run on.
 pub fn PlotLayout.ticks(self) -> List<Tick> {
   if @across is :miles { return @miles.ticks(words.thousands) }
   var ticks = List<Tick>()
   for i, car in @cars {
     if i > 0 and @cars[i - 1].year == car.year { continue }
+    columns = @cars.count(other => other.year == car.year)
     ticks.push(Tick {
       position: @column_width() * F64(i),
+      room: if i + columns == @cars.size { 100.0 } else { @column_width() * F64(columns) },
       label: "’{(car.year % 100).zero_pad(2)}",
     })
   }

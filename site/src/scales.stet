@@ -2,8 +2,9 @@
 
 const max_steps = 6
 
-// A position is a percentage of the axis, from its left or its bottom.
-pub data Tick { position: F64, key label: Text }
+// A position is a percentage of the axis, from its left or its bottom. `room` is the percentage
+// that the label can fill without touching another.
+pub data Tick { position: F64, room: F64, key label: Text }
 
 pub data Scale { low: Int, high: Int, step: Int } where low < high and step >= 1
 
@@ -36,8 +37,11 @@ pub fn Scale.pixel(self, value: Int, length: Int) -> Int {
 
 pub fn Scale.ticks(self, describe: fn(Int) -> Text) -> List<Tick> {
   var ticks = List<Tick>()
+  spacing = @position(@low + @step)
   for n in @low.ceil_div(@step)..=@high.floor_div(@step) {
-    ticks.push(Tick { position: @position(n * @step), label: describe(n * @step) })
+    // When the odd labels are left out for want of room, the even ones have theirs too.
+    room = if n % 2 == 0 { 2.0 * spacing } else { spacing }
+    ticks.push(Tick { position: @position(n * @step), room, label: describe(n * @step) })
   }
 
   ticks
