@@ -73,3 +73,17 @@ test "the bars past a limit show what raising it would find" {
   expect [8, 15, 30].map(n => percent_of(tab, "{budget} :nth-child({n})", "height")) == [5, 59, 40]
   expect [5, 9, 16].map(n => percent_of(tab, "{mileage} :nth-child({n})", "height")) == [9, 60, 73]
 }
+
+test "a negative limit counts as Any" {
+  tab = open_tab("/?budget=-5&age=-1&miles=-1")
+  expect tab.texts(css(".wording")) == ["Any", "Any", "Any"]
+  expect result_count(tab) == "2,000 cars" and tab.is_disabled("Reset")
+  tab.visit("/?budget=-5&body=suv")
+  expect result_count(tab) == "531 cars"
+}
+
+test "zero is a limit" {
+  (name, wording) = each(("budget", "Up to $0"), ("age", "Up to 0 years"), ("miles", "Up to 0 mi"))
+  tab = open_tab("/?{name}=0")
+  expect result_count(tab) == "0 cars" and tab.is_visible(wording)
+}
