@@ -1,13 +1,14 @@
 // A slider for an upper limit, under bars that show how many cars each stop would let in.
 import ./histogram { Stops }
+import ./search { Limit }
 
 pub view LimitSlider(
   label: Str,
-  limit: Int?,
+  limit: Limit?,
   stops: Stops,
   amounts: [Int],
   describe: fn(Int) -> Text,
-  on.change: Int?,
+  on.change: Limit?,
 ) {
   live counts = stops.tally(amounts)
   live tallest = max(1, @counts.max() else 0)

@@ -11,13 +11,16 @@ pub table DamageChoice | label: Str {
   only                 | "Only"
 }
 
+// The most that a buyer will take, in dollars, years or miles.
+pub type Limit = Int where it >= 0
+
 // Each limit is inclusive. With no `bodies`, any body will do.
 pub data Filters {
   bodies: List<Body> = [],
   model: Model? = none,
-  max_age: Int? = none,
-  max_miles: Int? = none,
-  budget: Int? = none,
+  max_age: Limit? = none,
+  max_miles: Limit? = none,
+  budget: Limit? = none,
   damage: DamageChoice = :include,
 }
 
@@ -51,7 +54,7 @@ pub fn Filters.allows(self, car: Car) -> Bool {
 
 pub fn Filters.select(self, cars: [Car]) -> List<Car> { cars.filter(car => @allows(car)) }
 
-fn is_within(amount: Int, limit: Int?) -> Bool {
+fn is_within(amount: Int, limit: Limit?) -> Bool {
   most = limit else return true
   amount <= most
 }
