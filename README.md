@@ -53,6 +53,7 @@ cost more"). An equal price is on neither side. The warning changes no verdict a
 ## The filters and the charts
 
 - The budget goes to $60,000 in steps of $1,000, and then to Any.
+- A negative budget, age or mileage in the address counts as Any. Zero is a limit.
 - With bodies chosen, the Model list offers Any and their models alone. A model that's already
   chosen stays chosen and listed, so that the buyer sees why nothing is found.
 - "Furthest below usual", "Cheapest" and the chart's callout add "you struck out N" for a car with

@@ -5,14 +5,14 @@ import ./market
 import ./models { Body, Model }
 import ./overview { Overview }
 import ./results { Results }
-import ./search { DamageChoice, Filters, Order }
+import ./search { DamageChoice, Filters, Limit, Order }
 
 view SearchScreen(
   edit body: List<Body> = [],
   edit model: Model? = none,
-  edit age: Int? = none,
-  edit miles: Int? = none,
-  edit budget: Int? = none,
+  edit age: Limit? = none,
+  edit miles: Limit? = none,
+  edit budget: Limit? = none,
   edit damage: DamageChoice = :include,
   edit sort: Order = :percent,
   edit page: Int = 1,
