@@ -10,7 +10,7 @@ STRUCK = "td .struck .index"
 # Each kind of press, with the cars that are struck out after it.
 PRESSES = [
     ("Strike out car 9", ["9"]),
-    ("Strike car 3, at $11,061", ["3", "9"]),
+    ("Strike car 3, at $9,961", ["3", "9"]),
     ("Restore car 9", ["3"]),
     ("Restore all", []),
 ]

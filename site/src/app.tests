@@ -13,6 +13,7 @@ test "the method is explained with the rules' own numbers, and can be closed" {
   tab = open_tab("/")
   tab.click("How it works")
   expect tab.has_text(css("dialog"), "7% for every year that it's older, and 3% for every 10,000")
+  expect tab.has_text(css("dialog"), "up 5% for every level that its trim is lower, and down")
   tab.press("escape")
   expect tab.count(css("dialog")) == 0
   tab.click("How it works")

@@ -18,7 +18,7 @@ pub type Appraisal {
   claim every other in @comparisons {
     (other.car.damage is :structural | :flood) == (@car.damage is :structural | :flood)
   }
-  // Each price is adjusted to this car's year and mileage.
+  // Each price is adjusted to this car's year, mileage and trim.
   claim every other in @comparisons { other.is_adjusted_to(@car) }
   // There's no verdict with too few comparisons, and there's always one with enough.
   claim (@estimate is none) == (@comparisons.count(other => not other.is_struck) < 5)

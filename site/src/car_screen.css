@@ -13,6 +13,6 @@ h1 { font-size: clamp(1.5rem, 3.5vw, 2.25rem) }
 }
 
 @media (width >= 72rem) {
-  .workings { grid-template-columns: minmax(0, 1fr) 41rem }
+  .workings { grid-template-columns: minmax(26rem, 1fr) minmax(0, 45rem) }
   .summary { align-self: stretch; align-content: start }
 }

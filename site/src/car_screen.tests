@@ -9,7 +9,7 @@ test "an opened car has the estimate on its card, though its comparisons are all
   tab = open_tab("/?budget=8000&age=6&model=pip&damage=hide")
   tab.click("2021 Arlo Pip")
   expect tab.texts(css("h1, #asking")) == ["2021 Arlo Pip", "$7,300"]
-  expect verdict(tab) == ["$10,222", "Great price", "$2,922 (29%) below the usual price"]
+  expect verdict(tab) == ["$9,694", "Great price", "$2,394 (25%) below the usual price"]
   expect tab.count(css("td .adjusted")) == 12
   expect tab.has_text(css("#scope"), "Arlo Pip listings without serious damage")
 }
@@ -17,8 +17,8 @@ test "an opened car has the estimate on its card, though its comparisons are all
 test "the market's first and last listings count on both screens, though the filters hide them" {
   // These are compared with listing 1 and listing 2,000.
   (id, query, usual) = each(
-    (73, "model=harvest&budget=8050&miles=123460", "$7,780"),
-    (33, "model=drover&budget=16000&miles=90046", "$15,992"),
+    (73, "model=harvest&budget=8050&miles=123460", "$7,945"),
+    (33, "model=drover&budget=16000&miles=90046", "$16,779"),
   )
   tab = open_tab("/?{query}")
   link = "a[href^='/cars/{id}?']"
@@ -29,28 +29,40 @@ test "the market's first and last listings count on both screens, though the fil
 
 test "a dear car is said to be above the usual price" {
   expect verdict(open_tab("/cars/9"))
-    == ["$27,316", "High price", "$2,784 (10%) above the usual price"]
+    == ["$27,299", "High price", "$2,801 (10%) above the usual price"]
 }
 
 test "a damaged car's table has only damaged cars, and shows each sum" {
   tab = open_tab("/cars/49")
   expect tab.count(css("td .danger")) == 6
+  expect tab.count(css("td .danger", text: "Structural damage")) == 5
   expect tab.has_text(css("#scope"), "listings that also have serious damage")
-  expect tab.has_text(css("#scope"), "adjusted to a 2023 with 55,765 mi.")
+  expect tab.has_text(css("#scope"), "adjusted to a 2023 with 55,765 mi and Comfort trim.")
   expect tab.texts(css("td a"))[..2] == ["2022 · 48,360 mi", "2024 · 42,177 mi"]
   expect tab.texts(css("td .asking"))
     == ["$11,050", "$11,550", "$8,500", "$9,800", "$8,900", "$9,150"]
   expect tab.texts(css("td .for-year"))
     == ["+$773", "−$808", "+$1,190", "+$1,372", "+$1,246", "+$1,921"]
   expect tab.texts(css("td .for-miles")) == ["−$245", "−$470", "+$126", "+$314", "+$369", "+$469"]
+  expect tab.texts(css("td .for-trim")) == ["−$552", "$0", "$0", "−$490", "+$445", "−$457"]
   expect tab.texts(css("td .adjusted"))
-    == ["$11,578", "$10,272", "$9,816", "$11,486", "$10,515", "$11,540"]
+    == ["$11,026", "$10,272", "$9,816", "$10,996", "$10,960", "$11,083"]
+  expect verdict(tab)[0] == "$10,692"
+}
+
+test "a Premium car's plainer comparisons are marked up, by one level or by two" {
+  tab = open_tab("/cars/158")
+  expect tab.has_text(css("#scope"), "and Premium trim.")
+  expect tab.texts(css("th"))[1..6] == ["Asking", "For year", "For miles", "For trim", "Adjusted"]
+  expect tab.texts(css("tr:nth-child(1) .sum")) == ["$19,250", "$0", "−$82", "+$962", "$20,130"]
+  expect tab.texts(css("tr:nth-child(6) .sum")) == ["$17,250", "$0", "+$513", "+$1,725", "$19,488"]
+  expect verdict(tab) == ["$20,701", "Fair price", "$199 (1%) above the usual price"]
 }
 
 test "a car with too few comparisons shows those it has, and no verdict" {
   tab = open_tab("/cars/755")
   expect verdict(tab) == ["Unknown", "No verdict", "Only 3 similar cars listed. A verdict needs 5."]
-  expect tab.texts(css("td .adjusted")) == ["$3,202", "$3,096", "$2,944"]
+  expect tab.texts(css("td .adjusted")) == ["$3,037", "$2,944", "$2,774"]
   expect tab.texts(css("#basis")) == ["Too few cars to say"]
   tab.click("Strike out car 1")
   expect tab.texts(css("#basis")) == ["Too few cars to say"]
@@ -79,19 +91,19 @@ test "striking out comparisons moves the estimate, and restoring them brings it 
   expect tab.texts(css("#basis")) == ["Average of 12 adjusted prices"]
   tab.click("Strike out car 9")
   tab.click("Strike out car 3")
-  expect verdict(tab) == ["$10,011", "Great price", "$2,711 (27%) below the usual price"]
-  expect tab.texts(css("#basis")) == ["$10,222 before you struck out 2"]
+  expect verdict(tab) == ["$9,607", "Great price", "$2,307 (24%) below the usual price"]
+  expect tab.texts(css("#basis")) == ["$9,694 before you struck out 2"]
   expect tab.texts(css("td .struck .index")) == ["3", "9"]
   tab.click("Restore car 3")
-  expect verdict(tab)[0] == "$10,107"
+  expect verdict(tab)[0] == "$9,639"
   tab.click("Restore all")
-  expect verdict(tab)[0] == "$10,222" and tab.is_disabled("Restore all")
+  expect verdict(tab)[0] == "$9,694" and tab.is_disabled("Restore all")
 }
 
 test "striking out too many takes the verdict away" {
   tab = open_tab("/cars/49")
   tab.click("Strike out car 1")
-  expect verdict(tab)[0] == "$10,726"
+  expect verdict(tab)[0] == "$10,625"
   tab.click("Strike out car 2")
   expect verdict(tab) == ["Unknown", "No verdict", "Only 4 similar cars left. A verdict needs 5."]
   for number in 3..=6 { tab.click("Strike out car {number}") }
@@ -101,20 +113,20 @@ test "striking out too many takes the verdict away" {
 test "a sorted table strikes out the car in the row that was pressed" {
   tab = open_tab("/cars/49")
   tab.click("Adjusted")
-  expect tab.texts(css("td .index")) == ["3", "2", "5", "4", "6", "1"]
+  expect tab.texts(css("td .index")) == ["3", "2", "5", "4", "1", "6"]
   tab.click(css("tbody tr:first-child .toggle"))
-  expect verdict(tab)[0] == "$11,078"
+  expect verdict(tab)[0] == "$10,867"
 }
 
 test "a strike is kept, and moves the car in the results" {
   tab = open_tab("/")
   tab.click(css(".car:nth-child(2) a"))
-  tab.click("Strike out car 3")
+  tab.click("Strike out car 11")
   tab.click("Back to results")
   expect tab.texts(css(".car h3"))[1..4]
-    == ["2020 Kessa Osprey", "2024 Dunmore Drover", "2017 Norvik Tind"]
+    == ["2020 Kessa Osprey", "2017 Arlo Meridian", "2021 Dunmore Anvil"]
   tab.reload()
-  expect tab.texts(css(".car .gap"))[3] == "$3,956 (23%) below the usual $17,056"
+  expect tab.texts(css(".car .gap"))[3] == "$7,238 (24%) below the usual $30,788"
   expect tab.texts(css(".car .basis"))[3] == "Against 11 similar cars · you struck out 1"
 }
 
@@ -122,7 +134,7 @@ test "two tabs share their strikes, and neither loses the other's" {
   (first, second) = (open_tab("/cars/1069"), open_tab("/cars/1069"))
   first.click("Strike out car 9")
   second.click("Strike out car 3")
-  expect verdict(first)[0] == "$10,011" and verdict(second)[0] == "$10,011"
+  expect verdict(first)[0] == "$9,607" and verdict(second)[0] == "$9,607"
 }
 
 test "strikes that the first release saved still count, until they're restored" {
@@ -134,7 +146,7 @@ test "strikes that the first release saved still count, until they're restored" 
   expect tab.texts(css("td .struck .index")) == ["3", "9"]
   tab.click("Restore all")
   tab.reload()
-  expect verdict(tab)[0] == "$10,222"
+  expect verdict(tab)[0] == "$9,694"
 }
 
 test "saved strikes that can't be read are ignored" {
@@ -144,7 +156,7 @@ test "saved strikes that can't be read are ignored" {
   tab.store(:unsent, "strikes", "not JSON")
   tab.reload()
   tab.click("Strike out car 9")
-  expect verdict(tab)[0] == "$10,107"
+  expect verdict(tab)[0] == "$9,639"
 }
 
 test "a strike still counts when the browser has no room to save it" {
@@ -152,7 +164,7 @@ test "a strike still counts when the browser has no room to save it" {
   tab.set_storage_full(true)
   tab.click("Strike out car 9")
   tab.click("Strike out car 3")
-  expect verdict(tab)[0] == "$10,011"
+  expect verdict(tab)[0] == "$9,607"
 }
 
 test "what's worth knowing follows the strikes" {
@@ -172,16 +184,16 @@ test "restoring one car's comparisons leaves another car's strikes" {
   tab.click("Strike out car 1")
   tab.click("Restore all")
   tab.visit("/cars/1069")
-  expect verdict(tab)[0] == "$10,107"
+  expect verdict(tab)[0] == "$9,639"
 }
 
 test "each verdict has its own name and color, on a car's card and on its screen" {
   (id, query, name, tone) = each(
-    (5, "model=drover&age=4&budget=12750", "Great price", "great"),       // 14% below
-    (2, "model=finch&age=2&budget=11600", "Good price", "good"),          // 5% below
-    (1, "model=harvest&age=11&budget=8800", "Fair price", "fair"),        // 2% below
-    (3, "model=finch&age=7&budget=10750", "High price", "high"),          // 5% above
-    (11, "model=heron&miles=46763&budget=20300", "Overpriced", "steep"),  // 12% above
+    (5, "model=drover&age=4&budget=12750", "Great price", "great"),        // 13% below
+    (2, "model=finch&age=2&budget=11600", "Good price", "good"),           // 6% below
+    (1, "model=harvest&age=11&budget=8800", "Fair price", "fair"),         // 4% below
+    (3, "model=finch&age=7&budget=10750", "High price", "high"),           // 10% above
+    (240, "model=fjord&miles=88926&budget=16450", "Overpriced", "steep"),  // 12% above
     (74, "model=harvest&age=6&budget=9400", "No verdict", "none"),
   )
   tab = open_tab("/?{query}")

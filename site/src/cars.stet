@@ -12,6 +12,7 @@ pub type Miles = Int where 0 <= it <= 999_999
 // Prices are in whole dollars.
 pub type Price = Int where 100 <= it <= 999_999
 
+// The levels go from lowest to highest.
 pub table Trim | label: Str {
   base         | "Base"
   comfort      | "Comfort"

@@ -4,13 +4,9 @@ import ./appraisals { Appraisal }
 pub data Caution { key text: Text, is_warning: Bool = true }
 
 pub fn cautions_for(appraisal: Appraisal) -> List<Caution> {
-  [
-    damage(appraisal),
-    standing(appraisal),
-    firmness(appraisal),
-    trims(appraisal),
-    drawback(appraisal),
-  ].filter_map(caution => caution)
+  [damage(appraisal), standing(appraisal), firmness(appraisal), drawback(appraisal)].filter_map(
+    caution => caution
+  )
 }
 
 fn damage(appraisal: Appraisal) -> Caution? {
@@ -55,18 +51,6 @@ fn firmness(appraisal: Appraisal) -> Caution? {
   }
 
   Caution { text: "The verdict holds whichever one car you strike out next.", is_warning: false }
-}
-
-fn trims(appraisal: Appraisal) -> Caution? {
-  if appraisal.estimate is none { return none }
-  kept = appraisal.comparisons.filter(other => not other.is_struck)
-  higher = kept.count(other => Int(other.car.trim) > Int(appraisal.car.trim))
-  lower = kept.count(other => Int(other.car.trim) < Int(appraisal.car.trim))
-  if 2 * max(higher, lower) <= kept.size { return none }
-  (level, effect) = if higher > lower { ("higher", "high") } else { ("lower", "low") }
-  Caution {
-    text: "Most comparisons have a {level} trim, so the usual price may be a little {effect}.",
-  }
 }
 
 fn drawback(appraisal: Appraisal) -> Caution? {

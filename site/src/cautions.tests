@@ -1,5 +1,5 @@
 import ./appraisals { appraise }
-import ./cars { Car }
+import ./cars { Car, Trim }
 import ./samples { finch, finches }
 
 fn said_of(car: Car, market: [Car], struck: [Int] = []) -> List<Text> {
@@ -33,13 +33,9 @@ test "a close call names a car by its number in the table, which a strike doesn'
     == "It's a close call. Without car 3, it would be “Fair price”."
 }
 
-test "trim is mentioned only when most of the cars that count differ the same way" {
-  half_base = alike.map(car => Car { ..car, trim: if car.id <= 4 { :base } else { :comfort } })
-  expect said_of(finch(9), half_base).size == 2
-  expect said_of(finch(9), half_base, [8])[2]
-    == "Most comparisons have a lower trim, so the usual price may be a little low."
-  expect said_of(Car { ..finch(9), trim: :base }, alike)[2]
-    == "Most comparisons have a higher trim, so the usual price may be a little high."
+test "trim needs no caution, since the prices are adjusted for it" {
+  (trim, price) = each((Trim.base, 9500), (Trim.premium, 10_500))
+  expect said_of(Car { ..finch(9, price: price), trim }, alike) == said_of(finch(9), alike)
 }
 
 test "a drawback is mentioned, and a selling point isn't" {

@@ -1,4 +1,4 @@
-// With their margins, car 49's axes run from 39,620 to 75,412 miles, and from $8,189 to $11,839.
+// With their margins, car 49's axes run from 39,620 to 75,412 miles, and from $8,191 to $11,809.
 import test_tabs { BrowserTab, css, open_tab }
 import ./helpers { middle, percent_of, place_of }
 
@@ -8,11 +8,11 @@ test "each car is plotted at its mileage, and at its asking and adjusted prices"
   tab = open_tab("/cars/49")
   expect place_of(tab, ".mark.diamond") == (45, 7)
   expect [1, 2, 6].map(n => place_of(tab, ".ring[data-number='{n}']"))
-    == [(24, 78), (7, 92), (93, 26)]
+    == [(24, 79), (7, 93), (93, 27)]
   expect [1, 2, 6].map(n => place_of(tab, "[data-number='{n}'] + .disc"))
-    == [(24, 93), (7, 57), (93, 92)]
+    == [(24, 78), (7, 58), (93, 80)]
   stem = ".stem:has(+ [data-number='2'])"
-  expect (percent_of(tab, stem, "bottom"), percent_of(tab, stem, "height")) == (57, 35)
+  expect (percent_of(tab, stem, "bottom"), percent_of(tab, stem, "height")) == (58, 35)
   expect tab.texts(css(".y-tick")) == ["$9,000", "$10,000", "$11,000"]
   expect tab.texts(css(".x-tick")) == ["40k", "50k", "60k", "70k"]
   expect percent_of(tab, ".y-tick:first-child", "bottom") == 22
@@ -37,9 +37,9 @@ test "all of twelve comparisons are plotted, by mileage and by year" {
   expect rings.map(ring => percent_of(tab, ring, "bottom"))
     == [32, 57, 74, 58, 78, 68, 60, 51, 89, 28, 93, 70]
   expect dots.map(dot => percent_of(tab, dot, "bottom"))
-    == [31, 56, 75, 59, 76, 63, 56, 47, 83, 33, 76, 61]
+    == [23, 47, 55, 50, 66, 54, 56, 39, 61, 26, 65, 61]
   expect place_of(tab, ".mark.diamond") == (56, 7)
-  expect percent_of(tab, ".usual-line", "bottom") == 60
+  expect percent_of(tab, ".usual-line", "bottom") == 50
   for marks in [rings, dots] {
     expect marks.map(mark => percent_of(tab, mark, "left"))
       == [54, 54, 62, 66, 45, 34, 34, 34, 25, 93, 49, 7]
@@ -57,14 +57,14 @@ test "all of twelve comparisons are plotted, by mileage and by year" {
 
 test "pressing dots moves the usual line, takes it away and brings it back" {
   tab = open_tab("/cars/49")
-  expect percent_of(tab, ".usual-line", "bottom") == 73
-  expect percent_of(tab, ".stem.gap", "height") == 66
+  expect percent_of(tab, ".usual-line", "bottom") == 69
+  expect percent_of(tab, ".stem.gap", "height") == 62
   tab.click("Strike car 3, at $9,816")
-  expect percent_of(tab, ".usual-line", "bottom") == 79 and tab.is_visible("Restore car 3")
-  tab.click("Strike car 1, at $11,578")
+  expect percent_of(tab, ".usual-line", "bottom") == 74 and tab.is_visible("Restore car 3")
+  tab.click("Strike car 1, at $11,026")
   expect tab.count(css(".usual-line, .stem.gap")) == 0
   tab.click("Strike car 3, at $9,816")
-  expect percent_of(tab, ".usual-line", "bottom") == 70
+  expect percent_of(tab, ".usual-line", "bottom") == 67
 }
 
 test "pointing at a dot or a row marks both, and says what a press would do" {
@@ -72,21 +72,21 @@ test "pointing at a dot or a row marks both, and says what a press would do" {
   tab.hover("Strike out car 3")
   expect tab.texts(css(".disc.pointed, .pointed .index")) == ["3", "3"]
   expect tab.texts(css("#readout"))
-    == ["2021 · 60,730 mi · Comfort. Striking it out makes the usual price $11,078."]
+    == ["2021 · 60,730 mi · Comfort. Striking it out makes the usual price $10,867."]
   tab.click("Strike out car 3")
-  expect tab.has_text(css("#readout"), "Restoring it makes the usual price $10,868.")
-  tab.focus("Strike car 1, at $11,578")
+  expect tab.has_text(css("#readout"), "Restoring it makes the usual price $10,692.")
+  tab.focus("Strike car 1, at $11,026")
   expect tab.has_text(css("#readout"), "Striking it out leaves too few cars for a verdict.")
 }
 
 test "a dot foretells its press, and then shows that it's struck out" {
   tab = open_tab("/cars/1069")
-  tab.hover("Strike car 9, at $11,487")
+  tab.hover("Strike car 9, at $10,302")
   expect tab.texts(css(".disc.pointed, .pointed .index")) == ["9", "9"]
   expect tab.texts(css("#readout"))
-    == ["2021 · 66,835 mi · Premium. Striking it out makes the usual price $10,107."]
-  tab.click("Strike car 9, at $11,487")
-  expect tab.texts(css("#usual, .disc[aria-pressed='true']")) == ["$10,107", "9"]
+    == ["2021 · 66,835 mi · Premium. Striking it out makes the usual price $9,639."]
+  tab.click("Strike car 9, at $10,302")
+  expect tab.texts(css("#usual, .disc[aria-pressed='true']")) == ["$9,639", "9"]
 }
 
 test "each press gives the price that was foretold, from twelve comparisons to none and back" {
@@ -108,18 +108,17 @@ test "each press gives the price that was foretold, from twelve comparisons to n
 
       struck = if verb == "Restore" { 12 - number } else { number }
       if struck > 0 {
-        expect tab.texts(css("#basis")) == ["$10,222 before you struck out {struck}"]
+        expect tab.texts(css("#basis")) == ["$9,694 before you struck out {struck}"]
       }
     }
   }
 
-  expect prices[..7]
-    == ["$10,366", "$10,400", "$10,326", "$10,343", "$10,231", "$10,200", "$10,235"]
+  expect prices[..7] == ["$9,830", "$9,860", "$9,849", "$9,869", "$9,769", "$9,750", "$9,696"]
   expect prices[7..]
-    == ["$10,209", "$10,244", "$10,212", "$10,128", "$10,279", "$10,126", "$10,216", "$10,222"]
+    == ["$9,589", "$9,638", "$9,693", "$9,613", "$9,689", "$9,554", "$9,641", "$9,694"]
 }
 
-// Car 158's first and ninth comparisons are less than a pixel apart.
+// Car 158's first and ninth comparisons are less than two pixels apart.
 test "the middle of each dot strikes out its own car, however crowded the plot is" {
   set_time_limit(120s)
   tab = open_tab("/cars/158")
@@ -200,9 +199,9 @@ test "a row that's reached by the keyboard foretells its own press, wherever the
   tab.hover("Strike out car 3")
   tab.focus("Strike out car 9")
   expect tab.texts(css("#readout"))
-    == ["2021 · 66,835 mi · Premium. Striking it out makes the usual price $10,107."]
+    == ["2021 · 66,835 mi · Premium. Striking it out makes the usual price $9,639."]
   tab.press("enter")
-  expect tab.texts(css("#usual")) == ["$10,107"]
+  expect tab.texts(css("#usual")) == ["$9,639"]
 }
 
 type Gesture = hover | focus | click
@@ -247,7 +246,7 @@ test "a row keeps its mark as the keyboard scrolls other rows under the pointer"
 
 test "a row that's pressed after a dot is marked" {
   tab = open_tab("/cars/49")
-  tab.click("Strike car 1, at $11,578")
+  tab.click("Strike car 1, at $11,026")
   tab.click("Restore car 1")
   expect tab.texts(css(".disc.pointed, .pointed .index")) == ["1", "1"]
 }

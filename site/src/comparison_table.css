@@ -9,7 +9,7 @@ section :global(:is(td, th):first-child) { text-align: start }
 
 .other { display: flex; align-items: center; gap: 0.55rem; text-align: start }
 .notes { display: flex; flex-wrap: wrap; align-items: center; gap: 0.15rem 0.3rem }
-.notes small, .for-year, .for-miles { color: var(--muted-foreground); font-weight: 400 }
+.notes small, .for-year, .for-miles, .for-trim { color: var(--muted-foreground); font-weight: 400 }
 
 :global(tr.pointed) .index { box-shadow: 0 0 0 3px var(--highlight) }
 .toggle { width: 5.6rem }
@@ -30,19 +30,20 @@ section :global(:is(td, th):first-child) { text-align: start }
 }
 
 /* On a phone, each car's sum goes on a line of its own, under the car. */
-@media (width < 40rem) {
+@media (width < 46rem) {
   section { padding-inline: 0.75rem }
   section :global(:is(table, tbody)) { display: block; width: 100%; min-width: 0 }
   section :global(thead) { display: none }
-  section :global(tbody tr) { --row-background: var(--panel); display: grid; grid-template-columns: repeat(4, minmax(0, 1fr)); height: auto; padding-block: 0.4rem; border-top: 1px solid var(--border) }
+  section :global(tbody tr) { --row-background: var(--panel); display: grid; grid-template-columns: repeat(5, 1fr); column-gap: 0.25rem; height: auto; padding-block: 0.4rem; border-top: 1px solid var(--border) }
   section :global(tbody td) { display: block; width: auto; height: auto; padding: 0.2rem 0; border: 0; background: none; box-shadow: none; overflow: visible }
   section :global(td:first-child) { grid-area: 1 / 1 / 2 / 4 }
-  section :global(td:last-child) { grid-area: 1 / 4 }
-  .toggle { width: 100%; padding-inline: 0 }
+  section :global(td:last-child) { grid-area: 1 / 4 / 2 / 6 }
 
+  .sum { font-size: clamp(0.78rem, 3.8vw, 0.875rem) }
   .sum::before { display: block; color: var(--muted-foreground); font-size: 0.7rem; font-weight: 400 }
   .asking::before { content: "Asking" }
   .for-year::before { content: "For year" }
   .for-miles::before { content: "For miles" }
+  .for-trim::before { content: "For trim" }
   .adjusted::before { content: "Adjusted" }
 }

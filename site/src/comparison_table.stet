@@ -13,7 +13,7 @@ import ./similarity { max_miles_apart, max_years_apart }
 import ./words
 
 // What the table sorts by. Comparisons are numbered from 1, closest first.
-data Row { number: Int, asking: Int, for_year: Int, for_miles: Int, adjusted: Int }
+data Row { number: Int, asking: Int, for_year: Int, for_miles: Int, for_trim: Int, adjusted: Int }
 pub Row is fields.Fields
 
 fn row_for(number: Int, other: Comparison) -> Row {
@@ -22,6 +22,7 @@ fn row_for(number: Int, other: Comparison) -> Row {
     asking: other.car.price,
     for_year: other.for_year,
     for_miles: other.for_miles,
+    for_trim: other.for_trim,
     adjusted: other.adjusted,
   }
 }
@@ -31,6 +32,7 @@ const columns = [
   column("asking", "Asking"),
   column("for_year", "For year", sortable: false),
   column("for_miles", "For miles", sortable: false),
+  column("for_trim", "For trim", sortable: false),
   column("adjusted", "Adjusted"),
   data_table.actions_column("Strike out or restore", width: 104),
 ]
@@ -82,6 +84,7 @@ pub view ComparisonTable(appraisal: Appraisal, edit pointed: Int?) {
               "for_miles" => <span class="sum for-miles">
                 {words.signed_dollars(shown.for_miles)}
               </span>
+              "for_trim" => <span class="sum for-trim">{words.signed_dollars(shown.for_trim)}</span>
               "adjusted" => <b class="sum adjusted">{words.dollars(shown.adjusted)}</b>
               else => <StrikeButton number={shown.number} car={appraisal.car} other={other}/>
             }
@@ -96,7 +99,7 @@ fn scope(car: Car) -> Text {
   damage = if car.damage.is_serious { "that also have" } else { "without" }
   "The closest {car.model.label} listings {damage} serious damage, within "
     + "{words.years(max_years_apart)} and {words.miles(max_miles_apart)}. "
-    + "Each price is adjusted to a {car.year} with {words.miles(car.miles)}."
+    + "Each price is adjusted to a {car.year} with {words.miles(car.miles)} and {car.trim.label} trim."
 }
 
 view StrikeButton(number: Int, car: Car, other: Comparison) {

@@ -1,30 +1,42 @@
 // How comparable cars' prices are adjusted and averaged.
-import ./cars { Car }
+import ./cars { Car, Trim }
 import ./similarity { is_comparable }
 
 // The rates are fixed. If they were fitted to the market, a car's own price and those of damaged
 // cars would find their way into every estimate.
 pub const percent_per_year = 7
 pub const percent_per_10k_miles = 3
+pub const percent_per_trim_level = 5
 
 pub type AdjustedPrice = Int where it >= 1
 
-// A comparable car, with the dollars that bring its price to the year and the mileage of the car
-// that's being appraised.
+// A comparable car, with the dollars that bring its price to the year, the mileage and the trim of
+// the car that's being appraised.
 pub type Comparison {
   pub readonly car: Car,
   pub readonly for_year: Int,
   pub readonly for_miles: Int,
+  pub readonly for_trim: Int,
   pub readonly adjusted: AdjustedPrice,
   pub readonly is_struck: Bool,
 }
 
-// True if the price was moved by 7% for each year and 3% for each 10,000 miles between the two
-// cars. The rates are spelled out, so that a slip in a constant can't change them too.
+// True if the price was moved by 7% for each year, 3% for each 10,000 miles and 5% for each level
+// of trim between the two cars. The rates and the levels are spelled out, so that a slip in a
+// constant or in Trim's order can't change them too.
 pub spec fn Comparison.is_adjusted_to(self, car: Car) -> Bool {
   drops_cents(@for_year, @car.price * (car.year - @car.year) * 7, 100)
     and drops_cents(@for_miles, @car.price * (@car.miles - car.miles) * 3, 1_000_000)
-    and @adjusted == @car.price + @for_year + @for_miles
+    and drops_cents(@for_trim, @car.price * (level(car.trim) - level(@car.trim)) * 5, 100)
+    and @adjusted == @car.price + @for_year + @for_miles + @for_trim
+}
+
+spec fn level(trim: Trim) -> Int {
+  match trim {
+    :base => 0
+    :comfort => 1
+    :premium => 2
+  }
 }
 
 // True if `dollars` is `exact / per_dollar`, rounded toward zero.
@@ -38,7 +50,7 @@ pub fn compare(car: Car, other: Car, is_struck: Bool) -> Comparison {
 
   claim result.car == other and result.is_struck == is_struck
   claim result.is_adjusted_to(car)
-  claim result.adjusted == other.price + result.for_year + result.for_miles
+  claim result.adjusted == other.price + result.for_year + result.for_miles + result.for_trim
 
   // An older or more worn car is never marked down, and a newer or less worn one never up.
   claim if other.year <= car.year { result.for_year >= 0 }
@@ -46,13 +58,19 @@ pub fn compare(car: Car, other: Car, is_struck: Bool) -> Comparison {
   claim if other.miles >= car.miles { result.for_miles >= 0 }
   claim if other.miles <= car.miles { result.for_miles <= 0 }
 
-  // No price is moved by more than 30%.
-  claim other.price * 70 <= result.adjusted * 100 <= other.price * 130
+  // A plainer car is always marked up, a better equipped one down, and no other is moved for trim.
+  claim (result.for_trim > 0) == (level(other.trim) < level(car.trim))
+  claim (result.for_trim < 0) == (level(other.trim) > level(car.trim))
+
+  // No price is moved by more than 40%, nor by more than 30% for its year and mileage.
+  claim other.price * 60 <= result.adjusted * 100 <= other.price * 140
+  claim (result.for_year + result.for_miles).abs() * 100 <= other.price * 30
 
   for_year = other.price * (car.year - other.year) * percent_per_year / 100
   for_miles = other.price * (other.miles - car.miles) * percent_per_10k_miles / (100 * 10_000)
-  adjusted = other.price + for_year + for_miles
-  Comparison { car: other, for_year, for_miles, adjusted, is_struck }
+  for_trim = other.price * (Int(car.trim) - Int(other.trim)) * percent_per_trim_level / 100
+  adjusted = other.price + for_year + for_miles + for_trim
+  Comparison { car: other, for_year, for_miles, for_trim, adjusted, is_struck }
 }
 
 // The mean, to the nearest dollar. Half a dollar goes up.

@@ -18,6 +18,22 @@ test "each adjustment drops its cents, whether it's up or down" {
   expect (newer.for_year, newer.for_miles, newer.adjusted) == (-699, -299, 9001)
 }
 
+test "a price moves by 5% for each level of trim, and two levels drop their cents just once" {
+  // One level would be $962.50.
+  (base, comfort, premium) = (Trim.base, Trim.comfort, Trim.premium)
+  (trim, expected) =
+    each((base, [0, -962, -1925]), (comfort, [962, 0, -962]), (premium, [1925, 962, 0]))
+  others = [base, comfort, premium].map(it => Car { ..finch(2, price: 19_250), trim: it })
+  expect others.map(other => compare(Car { ..finch(1), trim }, other, false).for_trim) == expected
+}
+
+test "the three adjustments are all shares of the asking price, and can add up to 40%" {
+  plain = Car { ..finch(1, year: 2017, miles: 90_000), trim: :base }
+  fancy = Car { ..finch(2), trim: :premium }
+  expect compare(fancy, plain, false).adjusted == 14_000
+  expect compare(plain, fancy, false).adjusted == 6000
+}
+
 test "an average is rounded to the nearest dollar" {
   expect [average([1, 1, 2]), average([1, 2]), average([1, 2, 2])] == [1, 2, 2]
 }

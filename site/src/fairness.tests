@@ -1,5 +1,11 @@
-import ./cars { Damage }
+import ./cars { Damage, Trim }
 import ./made_up
+
+table percent_over_base(trim: Trim) -> Int {
+  :base    => 0
+  :comfort => 5
+  :premium => 10
+}
 
 // The method as README.md gives it, written apart from the code that it checks.
 fn plain_usual_price(car: Car, market: [Car], struck: [Int]) -> Int? {
@@ -10,7 +16,8 @@ fn plain_usual_price(car: Car, market: [Car], struck: [Int]) -> Int? {
     if years.abs() > 3 or miles.abs() > 30_000 { continue }
     if (other.damage is :clean | :cosmetic) != (car.damage is :clean | :cosmetic) { continue }
     price = other.price + other.price * 7 * years / 100 + other.price * 3 * miles / 1_000_000
-    candidates.push((years.abs() * 12_000 + miles.abs(), at, price))
+    for_trim = other.price * (percent_over_base(car.trim) - percent_over_base(other.trim)) / 100
+    candidates.push((years.abs() * 12_000 + miles.abs(), at, price + for_trim))
   }
 
   var total = 0.0, count = 0.0
@@ -35,11 +42,11 @@ test "all two thousand estimates match the plain method, with and without strike
 
 // Years and miles are drawn from a few values, so that cars often tie or sit right on a limit.
 test "any market's estimates match the plain method" (
-  drawn: List<(u8, u8, cars.Price, Damage)>,
+  drawn: List<(u8, u8, cars.Price, Damage, Trim)>,
   struck: List<Int>,
 ) {
   var market = List<Car>()
-  for (years, miles, price, damage) in drawn + drawn + drawn {
+  for (years, miles, price, damage, trim) in drawn + drawn + drawn {
     market.push(Car {
       id: market.size,
       model: :pip,
@@ -47,6 +54,7 @@ test "any market's estimates match the plain method" (
       miles: Int(miles % 7) * 6000,
       price,
       damage,
+      trim,
     })
   }
 

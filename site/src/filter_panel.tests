@@ -20,7 +20,7 @@ test "each filter narrows the search, and they all survive a reload" {
   expect result_count(tab) == "54 cars"
   expect tab.texts(css(".wording")) == ["Up to $20,000", "Up to 6 years", "Up to 60,000 mi"]
   expect tab.texts(css(".bodies small")) == ["131", "72", "24", "30", "10", "4"]
-  expect tab.texts(css(".car .gap"))[0] == "$4,194 (19%) below the usual $21,594"
+  expect tab.texts(css(".car .gap"))[0] == "$3,938 (19%) below the usual $20,738"
   tab.click("SUV")
   expect result_count(tab) == "24 cars"
 }
@@ -34,7 +34,7 @@ test "a car keeps its estimate when the filters hide every other car" {
   tab.type("Budget", "8000")
   tab.type("Age", "6")
   expect result_count(tab) == "1 car"
-  expect tab.texts(css(".car .gap")) == ["$2,922 (29%) below the usual $10,222"]
+  expect tab.texts(css(".car .gap")) == ["$2,394 (25%) below the usual $9,694"]
 }
 
 test "a slider's last stop, or any model, lifts that filter" {

@@ -2,7 +2,7 @@
 import widgets/dialog
 import ./appraisals { min_comparisons }
 import ./cars { listing_year }
-import ./comparisons { percent_per_10k_miles, percent_per_year }
+import ./comparisons { percent_per_10k_miles, percent_per_trim_level, percent_per_year }
 import ./similarity { max_comparables, max_miles_apart, max_years_apart }
 import ./verdicts { large_percent, notable_percent }
 import ./words
@@ -21,7 +21,9 @@ pub view Method(on.close) {
         <b>"Adjust their prices. "</b>
         "Each one's price goes up {percent_per_year}% for every year that it's older, and "
         "{percent_per_10k_miles}% for every 10,000 miles more that it has done. It goes down as "
-        "much if it's newer or less driven."
+        "much if it's newer or less driven. It also goes up {percent_per_trim_level}% for every "
+        "level that its trim is lower, and down as much for every level higher. The levels are "
+        "Base, Comfort and Premium."
       </li>
       <li>
         <b>"Take the average. "</b>
@@ -36,8 +38,8 @@ pub view Method(on.close) {
       </li>
     </ol>
     <p class="muted">
-      "These are asking prices, and not what anyone paid. Nothing is adjusted for trim or "
-      "condition, so read the comparisons. Ages are counted from {listing_year}."
+      "These are asking prices, and not what anyone paid. Nothing is adjusted for condition, "
+      "so read the comparisons. Ages are counted from {listing_year}."
     </p>
     <footer><button class="primary" on.click={on.close()}>"Got it"</button></footer>
   </dialog.Dialog>

@@ -9,7 +9,7 @@ test "the best value is set beside the cheapest, whatever the order" {
   tab = open_tab("/?sort=miles")
   expect tab.texts(css(".pick b")) == ["2021 Arlo Pip, $7,300", "2015 Arlo Pip, $2,750"]
   expect tab.texts(css(".pick span"))
-    == ["$2,922 (29%) below usual", "No verdict", "Structural damage"]
+    == ["$2,394 (25%) below usual", "No verdict", "Structural damage"]
 }
 
 test "no car is picked as below usual when none is" {
@@ -19,19 +19,19 @@ test "no car is picked as below usual when none is" {
 test "every car with a verdict has a dot in that verdict's color" {
   tab = open_tab("/")
   paths = Verdict.all.map(it => tab.attribute(css("path[data-verdict={it.name}]"), "d") else "")
-  expect paths.map(path => path.bytes.count(byte => byte == 'M')) == [183, 393, 744, 360, 224]
+  expect paths.map(path => path.bytes.count(byte => byte == 'M')) == [142, 410, 784, 381, 187]
 }
 
 test "pointing at a dot names its car, and pressing opens it" {
-  // This finds one car, which is 28.5% below usual on an axis from 13.3% above to 31.8% below.
+  // This finds one car, which is 24.6% below usual on an axis from 12.9% above to 27.5% below.
   tab = open_tab("/?budget=8000&age=6&model=pip&damage=hide")
-  expect tab.attribute(css("path[data-verdict=great]"), "d") == "M50.00 7.32h0"
-  expect tab.texts(css(".y-tick")) == ["10% above", "Usual", "10% below", "20% below", "30% below"]
+  expect tab.attribute(css("path[data-verdict=great]"), "d") == "M50.00 7.18h0"
+  expect tab.texts(css(".y-tick")) == ["10% above", "Usual", "10% below", "20% below"]
   tab.point_at(scatter, 20.0, 80.0)
   expect tab.count(css(".callout")) == 0
   tab.point_at(scatter, 50.0, 8.0)
   expect tab.texts(css(".callout b, .callout span"))
-    == ["2021 Arlo Pip, $7,300", "$2,922 (29%) below usual"]
+    == ["2021 Arlo Pip, $7,300", "$2,394 (25%) below usual"]
   tab.pointer_down()
   tab.pointer_up()
   expect tab.address().starts_with("/cars/1069?")

@@ -79,7 +79,7 @@ proof fn adjusted_alike(a: Comparison, b: Comparison, car: Car) {
   claim a.adjusted == b.adjusted
 
   // Only one whole number is left when the cents are dropped.
-  prove a.for_year == b.for_year and a.for_miles == b.for_miles
+  prove a.for_year == b.for_year and a.for_miles == b.for_miles and a.for_trim == b.for_trim
 }
 
 proof fn same_picks(

@@ -8,15 +8,19 @@ test "the first screen ranks cars by how far they fall below their usual price" 
   tab = open_tab("/")
   expect tab.texts(css("#result-count")) == ["2,000 cars"]
   expect tab.texts(css(".car h3"))[..3]
-    == ["2021 Arlo Pip", "2017 Norvik Tind", "2020 Kessa Osprey"]
+    == ["2021 Arlo Pip", "2021 Dunmore Anvil", "2020 Kessa Osprey"]
   expect tab.texts(css(".car .facts"))[0] == "77,066 mi · Base · Hatchback"
   expect tab.texts(css(".car .asking"))[0] == "$7,300"
   expect tab.texts(css(".car .verdict"))[0] == "Great price"
-  expect tab.texts(css(".car .gap"))[0] == "$2,922 (29%) below the usual $10,222"
+  expect tab.texts(css(".car .gap"))[..3] == [
+    "$2,394 (25%) below the usual $9,694",
+    "$7,596 (24%) below the usual $31,146",
+    "$4,278 (24%) below the usual $17,778",
+  ]
   expect tab.texts(css(".car .basis"))[0] == "Against 12 similar cars"
 
   // The strip has three units to a percent.
-  expect tab.attribute(css(".car:first-child .span"), "d") == "M0 0H-85"
+  expect tab.attribute(css(".car:first-child .span"), "d") == "M0 0H-74"
 }
 
 test "a damaged car's card says so, and what it was compared with" {
@@ -25,16 +29,16 @@ test "a damaged car's card says so, and what it was compared with" {
   expect tab.texts(css(".car:nth-child(7) .basis")) == ["Against 6 similar damaged cars"]
   expect tab.count(css(".car:nth-child(7) .other")) == 6
   dots = List.filled_by(6, i => css(".car:nth-child(7) .other:nth-of-type({i + 1})"))
-  expect dots.map(dot => tab.attribute(dot, "cx") else "") == ["19", "-16", "-29", "17", "-9", "18"]
+  expect dots.map(dot => tab.attribute(dot, "cx") else "") == ["9", "-11", "-24", "8", "7", "10"]
 }
 
 test "the next page carries on, and a new order starts from the first page" {
   tab = open_tab("/")
   expect tab.count(css(".car")) == 24
   tab.click("Next page")
-  expect tab.texts(css(".car .gap"))[0] == "$3,220 (19%) below the usual $16,520"
+  expect tab.texts(css(".car .gap"))[0] == "$5,916 (18%) below the usual $32,766"
   tab.type("Sort by", "dollars")
-  expect tab.texts(css(".car .gap"))[0] == "$6,972 (18%) below the usual $37,922"
+  expect tab.texts(css(".car .gap"))[0] == "$7,596 (24%) below the usual $31,146"
 }
 
 test "the cheapest car of all has too few like it for a verdict" {
@@ -69,11 +73,11 @@ test "the pages together list each car that the filters allow once, in order" {
 
 test "a car's strikes count under every filter" {
   tab = open_tab("/cars/1069")
-  tab.click("Strike out car 9")
+  tab.click("Strike out car 1")
   query = each("body=hatchback", "model=pip", "age=6", "miles=77066", "budget=7300", "damage=hide")
   tab.visit("/?{query}")
-  expect tab.texts(css(".car .gap"))[0] == "$2,807 (28%) below the usual $10,107"
-  expect tab.texts(css(".pick span"))[0] == "$2,807 (28%) below usual"
+  expect tab.texts(css(".car .gap"))[0] == "$2,530 (26%) below the usual $9,830"
+  expect tab.texts(css(".pick span"))[0] == "$2,530 (26%) below usual"
   expect tab.count(css(".car:first-child .other")) == 11
 }
 

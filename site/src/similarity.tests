@@ -1,3 +1,4 @@
+import ./cars { Trim }
 import ./samples { finch }
 
 fn ids_like(car: Car, market: [Car]) -> List<Int> {
@@ -54,4 +55,18 @@ test "a tie goes to the earlier listing, whatever its id, its price or the way t
   })
 
   expect ids_like(finch(1), market) == ids[..12]
+}
+
+// Mileages are drawn from a few values, so that cars often tie.
+test "trim plays no part in which cars are chosen, or in their order" (
+  trim: Trim,
+  drawn: List<(u8, Trim)>,
+) {
+  var market = List<Car>()
+  for (miles, its_trim) in drawn + drawn + drawn {
+    market.push(Car { ..finch(market.size, miles: 50_000 + 5000 * Int(miles % 4)), trim: its_trim })
+  }
+
+  one_trim = market.map(car => Car { ..car, trim: :comfort })
+  expect ids_like(Car { ..finch(1), trim }, market) == ids_like(finch(1), one_trim)
 }
