@@ -11,6 +11,7 @@ a::after { content: ""; position: absolute; inset: 0; z-index: 1 }
 .details { display: grid; gap: 0.2rem; padding: 0.85rem 1rem 0.9rem }
 h3 { font-size: 1.05rem }
 .facts, .basis { color: var(--muted-foreground); font-size: 0.82rem }
+.dissent { font-size: 0.82rem; font-weight: 700 }
 
 .pricing { display: flex; align-items: center; justify-content: space-between; margin-top: 0.3rem }
 .asking { font-size: 1.5rem; letter-spacing: -0.02em }

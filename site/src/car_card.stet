@@ -21,6 +21,7 @@ pub view CarCard(appraisal: Appraisal) {
         <p class="gap"><b>{words.gap(estimate)}</b>" the usual {words.dollars(estimate.usual)}"</p>
         <PriceStrip estimate={estimate} prices={appraisal.prices()}/>
         <p class="basis">{basis(appraisal)}</p>
+        if words.warning(appraisal) is some(warning) { <p class="dissent warning">{warning}</p> }
       } else {
         <p class="gap muted">{words.why_no_verdict(appraisal)}</p>
       }

@@ -60,6 +60,32 @@ pub fn basis(appraisal: Appraisal) -> Text {
   "{dollars(original.usual)} before you struck out {struck}"
 }
 
+// What a card says when most of the prices that count are against its verdict.
+pub fn warning(appraisal: Appraisal) -> Text? {
+  spec counted = appraisal.comparisons.filter(other => not other.is_struck)
+  spec below = counted.count(other => other.adjusted < appraisal.car.price)
+  spec above = counted.count(other => other.adjusted > appraisal.car.price)
+  spec verdict = appraisal.estimate?.verdict()
+  claim if verdict is some(:great | :good) and 2 * below > counted.size {
+    result == "But {below} of these {counted.size} are cheaper"
+  } else if verdict is some(:high | :steep) and 2 * above > counted.size {
+    result == "But {above} of these {counted.size} cost more"
+  } else {
+    result is none
+  }
+
+  estimate = try appraisal.estimate
+  prices = appraisal.prices()
+  (against, how) = match estimate.verdict() {
+    :great | :good => (prices.count(price => price < estimate.asking), "are cheaper")
+    :high | :steep => (prices.count(price => price > estimate.asking), "cost more")
+    :fair => return none
+  }
+
+  if 2 * against <= prices.size { return none }
+  "But {against} of these {prices.size} {how}"
+}
+
 // What a press on the comparison with this id would do.
 pub fn foretell(appraisal: Appraisal, id: Int) -> Text {
   claim if appraisal.if_toggled(id) is some(next) {
