@@ -35,8 +35,7 @@ pub view CarCard(appraisal: Appraisal) {
 
 fn basis(appraisal: Appraisal) -> Text {
   kind = if appraisal.car.damage.is_serious { "similar damaged" } else { "similar" }
-  struck = appraisal.struck_count()
-  edits = if struck > 0 { " · you struck out {struck}" } else { "" }
+  edits = words.strike_note(appraisal.struck_count()).map(note => " · {note}") else ""
   "Against {appraisal.prices().size} {kind} cars{edits}"
 }
 

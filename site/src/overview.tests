@@ -43,3 +43,31 @@ test "a damaged car's dot names its damage" {
   tab.point_at(scatter, 50.0, 8.0)
   expect tab.texts(css(".callout .danger")) == ["Flood damage"]
 }
+
+test "the best value and its dot tell of its strikes, until they're restored" {
+  tab = open_tab("/")
+  tab.click(css(".pick:first-child"))
+  tab.click("Strike out car 1")
+  tab.back()
+  said: List<Text> = ["2021 Arlo Pip, $7,300", "$2,530 (26%) below usual", "you struck out 1"]
+  expect tab.texts(css(".pick:first-child > *"))[1..] == said
+  expect tab.count(css(".pick"), showing: "struck") == 1
+  tab.point_at(scatter, 15.3, 7.2)
+  expect tab.texts(css(".callout p > *")) == said
+
+  tab.click(css(".pick:first-child"))
+  tab.click("Restore all")
+  tab.back()
+  restored: List<Text> = ["2021 Arlo Pip, $7,300", "$2,394 (25%) below usual"]
+  expect tab.texts(css(".pick:first-child > *"))[1..] == restored
+  tab.point_at(scatter, 15.3, 7.2)
+  expect tab.texts(css(".callout p > *")) == restored
+}
+
+test "the cheapest car tells of its strikes, even with no verdict" {
+  tab = open_tab("/cars/755")
+  tab.click("Strike out car 1")
+  tab.click("Strike out car 3")
+  tab.visit("/")
+  expect tab.texts(css(".pick small")) == ["Furthest below usual", "Cheapest", "you struck out 2"]
+}

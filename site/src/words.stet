@@ -60,6 +60,11 @@ pub fn basis(appraisal: Appraisal) -> Text {
   "{dollars(original.usual)} before you struck out {struck}"
 }
 
+// What the search says beside a car that has this many strikes.
+pub fn strike_note(count: Int) -> Text? {
+  if count > 0 { "you struck out {count}" } else { none }
+}
+
 // What a card says when most of the prices that count are against its verdict.
 pub fn warning(appraisal: Appraisal) -> Text? {
   spec counted = appraisal.comparisons.filter(other => not other.is_struck)
