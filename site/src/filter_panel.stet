@@ -76,7 +76,7 @@ view Limits(cars: [Car], filters: Filters, on.change: Filters) {
   <LimitSlider
     label="Budget"
     limit={filters.budget}
-    stops={Stops { step: 1000, count: 41 }}
+    stops={Stops { step: 1000, count: 61 }}
     amounts={Filters { ..filters, budget: none }.select(cars).map(car => Int(car.price))}
     describe={words.dollars}
     on.change={on.change(Filters { ..filters, budget: value })}

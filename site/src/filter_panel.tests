@@ -39,11 +39,19 @@ test "a car keeps its estimate when the filters hide every other car" {
 
 test "a slider's last stop, or any model, lifts that filter" {
   tab = open_tab("/?budget=9000&miles=50000&age=3&model=pip")
-  tab.type("Budget", "41000")
+  tab.type("Budget", "61000")
   tab.type("Mileage", "200000")
   tab.type("Age", "14")
   tab.type("Model", "")
   expect result_count(tab) == "2,000 cars" and tab.is_disabled("Reset")
+}
+
+test "the budget goes to $60,000" {
+  tab = open_tab("/")
+  tab.type("Budget", "45000")
+  expect result_count(tab) == "1,999 cars"
+  tab.type("Budget", "60000")
+  expect result_count(tab) == "2,000 cars" and tab.is_visible("Up to $60,000")
 }
 
 test "a slider's bars count the cars that the other filters allow" {
