@@ -5,7 +5,7 @@ import ./cars { Car }
 import ./histogram { Stops }
 import ./limit_slider { LimitSlider }
 import ./made_up { oldest_age }
-import ./models { Body, Model }
+import ./models { Body }
 import ./search { DamageChoice, Filters }
 import ./words
 
@@ -36,7 +36,7 @@ pub view FilterPanel(cars: [Car], filters: Filters, on.change: Filters) {
         "Model"
         <select value={filters.model} on.change={on.change(Filters { ..filters, model: value })}>
           <option value="">"Any"</option>
-          for model in Model.all.sorted_by(it => it.label) {
+          for model in filters.offered_models().sorted_by(it => it.label) {
             <option value={model.name}>{model.label}</option>
           }
         </select>

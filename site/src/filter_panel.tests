@@ -95,3 +95,34 @@ test "zero is a limit" {
   tab = open_tab("/?{name}=0")
   expect result_count(tab) == "0 cars" and tab.is_visible(wording)
 }
+
+// The values of the Model list's options. Any's is empty.
+fn models_listed(tab: BrowserTab) -> List<Text> {
+  options = "aside label:first-of-type option"
+  List.filled_by(tab.count(css(options)), i => {
+    tab.attribute(css("{options}:nth-child({i + 1})"), "value") else panic("it has no value")
+  })
+}
+
+test "the Model list follows the bodies" {
+  tab = open_tab("/")
+  expect models_listed(tab).size == 16
+  tab.click("Pickup")
+  expect models_listed(tab) == ["", "anvil", "drover"]
+  tab.click("Coupe")
+  expect models_listed(tab) == ["", "anvil", "drover", "merlin", "lampo"]
+  tab.click("Reset")
+  expect models_listed(tab).size == 16
+}
+
+test "a model that the bodies rule out stays chosen and listed, until another is chosen" {
+  is_from_address = each(true, false)
+  tab = open_tab(if is_from_address { "/?body=pickup&model=pip" } else { "/?model=pip" })
+  if not is_from_address { tab.click("Pickup") }
+  expect models_listed(tab) == ["", "pip", "anvil", "drover"]
+  expect tab.value("Model") == "pip" and result_count(tab) == "0 cars"
+  tab.type("Model", "anvil")
+  expect models_listed(tab) == ["", "anvil", "drover"] and tab.value("Model") == "anvil"
+  tab.click("Pickup")
+  expect models_listed(tab).size == 16 and tab.value("Model") == "anvil"
+}

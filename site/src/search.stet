@@ -44,7 +44,7 @@ pub fn Filters.allows(self, car: Car) -> Bool {
     or (@damage is :only and not is_wreck)
   claim result == not is_ruled_out
 
-  (@bodies.is_empty() or @bodies.has(car.model.body))
+  @allows_body(car.model.body)
     and (@model is none or @model == car.model)
     and is_within(car.age(), @max_age)
     and is_within(car.miles, @max_miles)
@@ -53,6 +53,17 @@ pub fn Filters.allows(self, car: Car) -> Bool {
 }
 
 pub fn Filters.select(self, cars: [Car]) -> List<Car> { cars.filter(car => @allows(car)) }
+
+// A chosen model stays on offer when the bodies rule it out, to show why nothing is found.
+pub fn Filters.offered_models(self) -> List<Model> {
+  claim every model: Model {
+    result.has(model) == (@bodies.size == 0 or @bodies.has(model.body) or @model == model)
+  }
+
+  Model.all.filter(model => @allows_body(model.body) or @model == model)
+}
+
+fn Filters.allows_body(self, body: Body) -> Bool { @bodies.is_empty() or @bodies.has(body) }
 
 fn is_within(amount: Int, limit: Limit?) -> Bool {
   most = limit else return true
