@@ -1,7 +1,7 @@
 p { display: flex; justify-content: space-between; font-size: 0.9rem }
 .wording { color: var(--muted-foreground) }
 
-.bars { display: flex; align-items: end; gap: 2px; height: 2.1rem; margin: 0.3rem 3px 0 }
+.bars { display: flex; align-items: end; gap: 1px; height: 2.1rem; margin: 0.3rem 3px 0 }
 .bars span { flex: 1; border-radius: 2px 2px 0 0; background: var(--border) }
 .bars .within { background: color-mix(in srgb, var(--below) 45%, var(--panel)) }
 
