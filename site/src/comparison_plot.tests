@@ -172,8 +172,8 @@ test "a second press in the same place takes a strike back" {
 test "at any width, the plot and the rows stay where they are as the verdict changes" {
   set_time_limit(120s)
 
-  // Car 1910's mileages have six digits, and so the longest wording.
-  tab = open_tab("/cars/{each(158, 1910)}")
+  // Car 187's mileages have six digits, and so the longest wording.
+  tab = open_tab("/cars/{each(158, 187, 1910)}")
   at_first = tops_by_width(tab)
   for number in 1..=8 {
     tab.press_in(css("[data-number='{number}'] + .disc"), "enter")
