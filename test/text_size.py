@@ -1,5 +1,5 @@
 #!/usr/bin/env python3
-"""The middle of a dot strikes out its own car, whatever size the buyer has set their text to."""
+"""At any size of text, the middle of a dot strikes out its own car, and a phone's rows fit."""
 import itertools
 import tempfile
 
@@ -10,6 +10,9 @@ REACHED = """[...document.querySelectorAll('.mark.disc')].map(dot => {
   const box = dot.getBoundingClientRect()
   return document.elementFromPoint(box.x + box.width / 2, box.y + box.height / 2).textContent
 })"""
+
+SPILLS = """[...document.querySelectorAll(':has(table), td')]
+  .some(box => box.scrollWidth > box.clientWidth + 1)"""
 
 site = serve_site()
 wrong = []
@@ -31,5 +34,9 @@ for text_size in [12, 16, 20, 24, 32]:
                 browser.expect_texts(".segmented [aria-pressed=true]", [axis])
                 if browser.evaluate(REACHED) != [str(number) for number in range(1, 13)]:
                     wrong.append(f"car {car}, {axis}, {width} wide, with text of {text_size}")
+
+            browser.resize(narrowest, 3000)
+            if browser.evaluate(SPILLS):
+                wrong.append(f"car {car}'s rows spill, with text of {text_size}")
 
 assert not wrong, "\n".join(wrong)

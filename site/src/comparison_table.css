@@ -37,9 +37,10 @@ section :global(:is(td, th):first-child) { text-align: start }
   section :global(tbody tr) { --row-background: var(--panel); display: grid; grid-template-columns: repeat(5, 1fr); column-gap: 0.25rem; height: auto; padding-block: 0.4rem; border-top: 1px solid var(--border) }
   section :global(tbody td) { display: block; width: auto; height: auto; padding: 0.2rem 0; border: 0; background: none; box-shadow: none; overflow: visible }
   section :global(td:first-child) { grid-area: 1 / 1 / 2 / 4 }
-  section :global(td:last-child) { grid-area: 1 / 4 / 2 / 6 }
+  section :global(td:last-child) { grid-area: 1 / 4 / 2 / 6; max-width: none }
 
-  .sum { font-size: clamp(0.78rem, 3.8vw, 0.875rem) }
+  /* Five sums only just fit in 320 pixels, so every font's digits are brought to the same width. */
+  .sum { font-size: clamp(0.78rem, 3.8vw, 0.875rem); font-size-adjust: ch-width 0.556 }
   .sum::before { display: block; color: var(--muted-foreground); font-size: 0.7rem; font-weight: 400 }
   .asking::before { content: "Asking" }
   .for-year::before { content: "For year" }
