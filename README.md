@@ -75,12 +75,14 @@ These are proved for any listings, strikes and filters, for calls that return.
 | Adding a car's own listing to the market doesn't change its estimate. Nor does adding a wreck for a sound car, or a sound car for a wreck. | fairness.stet |
 | The comparisons are just those of step 1, closest first, and a tie goes to the earlier listing. | similarity.stet |
 | No listing counts twice among a car's comparisons, so long as the listings' ids differ. The page's 2,000 do. | similarity.stet, made_up.stet |
-| Each price is adjusted to the car that's being appraised, at the rates and with the rounding of step 2. | comparisons.stet, appraisals.stet |
-| An adjustment never goes the wrong way, and together they move a price by at most 30%. | comparisons.stet |
+| Each price is adjusted to the car that's being appraised, at the rates and with the rounding of step 2. It's the asking price plus the three adjustments. | comparisons.stet, appraisals.stet |
+| An adjustment never goes the wrong way, and the three together move a price by at most 40%. | comparisons.stet |
 | The usual price is the average of the adjusted prices that count, rounded as in step 3. | appraisals.stet |
 | No price is called good or great unless a comparison that counts is dearer once adjusted, nor high or overpriced unless one is cheaper. | appraisals.stet |
+| A car gets a warning just when more than half of the prices that count are against its verdict, with the right counts and side. That its card shows it is only tested. | words.stet |
 | The gap is worded with the right dollars, percentage and side, and the verdicts begin at the percentages of step 4. Their names and colors are only tested. | verdicts.stet, words.stet |
 | The results have each listing that the filters allow once, and no other. A car is hidden just when it breaks a filter. | search.stet |
+| The models on offer are just the chosen bodies' and the chosen model, or all of them with no body chosen. | search.stet |
 | The results are in order, and ties keep the listings' order. By gap, those with no verdict come last, and shares are compared to a millionth. | search.stet |
 | Striking out or restoring a comparison leaves the other strikes alone, and every other car's estimate. | strikes.stet, presses.stet |
 | A press gives the price that was foretold for it, or no verdict if that was foretold. This supposes that no other tab changes the strikes in between. Which car is foretold is only tested. | presses.stet, words.stet |
@@ -102,6 +104,8 @@ draws or saves, which car a control passes to the rules, or how `dollars` writes
   a laptop and on a phone 320 pixels wide. plot_layout.tests checks all 2,000 layouts, by mileage
   and by year. Dots may overlap, but none covers another's middle or is nudged over 32 pixels.
   Those are pixels at the usual size of text, and test/text_size.py tries four other sizes.
+- A chart's labels are measured in Chromium, for a sample of cars, searches and widths. A row's five
+  sums are measured at seven widths, from 320 pixels up.
 - On a car's screen, a strike moves neither the plot nor the rows, the control that has the focus is
   in view, and the foretold price is for the car that the pointer or the keyboard came to last.
 - test/crash.py kills the browser three seconds after each kind of press, and finds the change kept.
