@@ -12,6 +12,8 @@ only in Chromium.
   line joins each to its true mileage. Their prices are never moved.
 - **Strike out** a poor comparison by its dot or its row, and the estimate follows. Your strikes are
   kept in your browser, count in the ranking, and change only that one car's estimate.
+- **Leave out** listings that shouldn't count for any car, by their seller's remark in "Your
+  comparisons", or singly with "Leave out everywhere". The next closest cars take their places.
 
 ```sh
 stet run --watch     # serves the page
@@ -29,7 +31,7 @@ The brief leaves these numbers open. The rate for trim is the owner's, and the r
 
 1. A car's comparisons are the closest 12 listings of the same model, within 3 years and 30,000
    miles. A year apart counts as 12,000 miles apart, and ties go to the earlier listing. Trim plays
-   no part in this.
+   no part in this. They're chosen as though the listings that are left out weren't there.
 2. Each one's price goes up by 7% for every year that it's older, 3% for every 10,000 miles more
    that it has done, and 5% for every level that its trim is lower: Base, Comfort, Premium. It goes
    down as much if it's newer, less driven or of a higher trim. All three adjustments are shares of
@@ -50,6 +52,32 @@ comparison. Its card warns when more than half of the adjusted prices that count
 great price ("But 7 of these 12 are cheaper"), or above a high or overpriced one ("But 6 of these 11
 cost more"). An equal price is on neither side. The warning changes no verdict and no ranking.
 
+## Leaving out, and striking out
+
+| | Strike out | Leave out |
+|-|-|-|
+| Changes | one car's estimate | every estimate that the listing was part of |
+| Its place | stays empty | goes to the next closest car, within the same limits |
+| Undone by | Restore, or Restore all | unticking its remark, Bring back, or Bring all back |
+
+- A listing is left out while its remark is ticked, or while it's left out singly. Undoing one leaves
+  the other, and "Bring all back" clears both. Nothing is left out at first.
+- These choices are kept in the browser, as strikes are, and tabs share them. They aren't in the
+  address, and the filters' Reset leaves them.
+- A left-out listing stays in the results with its own verdict, and says "Left out of comparisons".
+  Its screen says why. One that's left out by its remark can still be left out singly there.
+- A listing is *passed over* for a car if it's left out, and would be among that car's comparisons
+  were it alone brought back. So a car can have more than 12. Its screen lists them under "Left out",
+  closest first, doesn't plot them, and gives the price "With nothing left out or struck out". They
+  are the N in "you left out N", and with too few cars they make the wording "similar cars left".
+- A strike stays with its two cars, whatever their row, and leaving out or bringing back never
+  changes it. While the struck car isn't among the comparisons, the strike is neither shown nor
+  counted. The price "before you struck out" is from the present comparisons.
+- "Restore all" clears that car's hidden strikes too, and brings no listing back. It's disabled while
+  no row is struck, since a hidden strike isn't shown.
+- When a press removes its own row, the focus goes to the row that's now in its place, or else to the
+  nearest one. A double click acts once.
+
 ## The filters and the charts
 
 - The budget goes to $60,000 in steps of $1,000, and then to Any.
@@ -57,7 +85,8 @@ cost more"). An equal price is on neither side. The warning changes no verdict a
 - With bodies chosen, the Model list offers Any and their models alone. A model that's already
   chosen stays chosen and listed, so that the buyer sees why nothing is found.
 - "Furthest below usual", "Cheapest" and the chart's callout add "you struck out N" for a car with
-  strikes.
+  strikes, and then "you left out N" for one with listings passed over. So does a card that has a
+  verdict.
 - A plot's dots may partly overlap, and a wide screen gets a phone's nudges.
 - The labels across a chart never touch. Where there's no room, a year with few cars loses its
   label, and so does every second price or mileage. Each year that's shown is under its own cars.
