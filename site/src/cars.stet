@@ -1,4 +1,5 @@
 // What a listing says about a car.
+import json { Json }
 import ./models { Model }
 
 // The listings are a snapshot, so ages count from this year and not from the reader's clock.
@@ -35,6 +36,7 @@ pub table Remark | label: Str          | is_drawback: Bool {
   ex_rental      | "Former rental"     | true
   needs_work     | "Needs a clutch"    | true
 }
+pub Remark is Json
 
 pub table Paint | color: Literal {
   white         | "#eceae4"
