@@ -1,7 +1,9 @@
 // A car's usual price, together with the comparisons behind it.
 import ./cars { Car }
 import ./comparisons { Comparison, average, compare }
-import ./similarity { comparables }
+import ./left_out { LeftOut }
+import ./passing_over
+import ./similarity { comparables, is_comparable }
 import ./verdicts { Estimate }
 
 pub const min_comparisons = 5
@@ -11,6 +13,8 @@ pub type Appraisal {
   pub readonly car: Car,
   pub readonly comparisons: List<Comparison>,
   pub readonly estimate: Estimate?,
+  pub readonly passed_over: List<Car>,
+  pub readonly is_left_out: Bool,  // Whether this car is left out of other cars' comparisons.
 }
   // A car is never among its own comparisons.
   claim every other in @comparisons { other.car.id != @car.id }
@@ -34,10 +38,16 @@ spec fn is_estimate_from(estimate: Estimate?, car: Car, kept: [Comparison]) -> B
 }
 
 // `struck` has the ids of the comparisons that the buyer has struck out. They aren't replaced,
-// since the next car in line would be less alike than any of them.
-pub fn appraise(car: Car, market: [Car], struck: [Int]) -> Appraisal {
-  claim result.car == car
-  claim result.comparisons.map(other => other.car) == comparables(car, market)
+// since the next car in line would be less alike than any of them. Those that are left out are.
+pub fn appraise(
+  car: Car,
+  market: [Car],
+  struck: [Int],
+  left_out: LeftOut = LeftOut {},
+) -> Appraisal {
+  claim result.car == car and result.is_left_out == left_out.has(car)
+  claim result.comparisons.map(other => other.car) == comparables(car, left_out.remaining(market))
+  claim every other in result.comparisons { not left_out.has(other.car) }
   claim every other in result.comparisons { other.is_struck == struck.has(other.car.id) }
 
   // The usual price is the mean of the adjusted prices that aren't struck out, to the nearest
@@ -58,11 +68,16 @@ pub fn appraise(car: Car, market: [Car], struck: [Int]) -> Appraisal {
     any other in result.comparisons { not other.is_struck and other.adjusted < car.price }
   }
 
-  compared = comparables(car, market).map(other => compare(car, other, struck.has(other.id)))
+  // The market is read only once, since this runs for every car in it.
+  similar = market.filter(other => is_comparable(car, other))
+  chosen = comparables(car, left_out.remaining(similar))
+  compared = chosen.map(other => compare(car, other, struck.has(other.id)))
   Appraisal {
     car,
     estimate: estimate_from(car, prices_that_count(compared)),
     comparisons: compared,
+    passed_over: passing_over.passed_over(car, similar, left_out),
+    is_left_out: left_out.has(car),
   }
 }
 

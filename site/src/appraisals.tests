@@ -37,3 +37,16 @@ test "a wreck neither lowers its neighbors' usual price nor looks like a bargain
   expect usual_of_first(seven + [wreck]) == 11_000
   expect appraise(wreck, seven + [wreck], []).estimate is none
 }
+
+// Returns the ids of car 1's comparisons, and of the listings that are passed over for it.
+fn chosen_without(count: Int, singles: [Int]) -> (List<Int>, List<Int>) {
+  market = finches(List.filled(count, 10_000))
+  found = appraise(market[0], market, [], LeftOut { singles: Set.of(singles) })
+  (found.comparisons.map(other => other.car.id), found.passed_over.map(other => other.id))
+}
+
+test "a left-out listing is replaced, and is passed over only if it would get a place back" {
+  expect chosen_without(20, [1, 14]) == ([2, 3, 4, 5, 6, 7, 8, 9, 10, 11, 12, 13], [])
+  expect chosen_without(20, [3, 14, 16]) == ([2, 4, 5, 6, 7, 8, 9, 10, 11, 12, 13, 15], [3, 14])
+  expect chosen_without(4, [4, 2, 3]) == ([], [2, 3, 4])
+}

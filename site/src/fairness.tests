@@ -1,5 +1,7 @@
-import ./cars { Damage, Trim }
+import ./cars { Damage, Remark, Trim }
+import ./left_out { LeftOut }
 import ./made_up
+import ./models
 
 table percent_over_base(trim: Trim) -> Int {
   :base    => 0
@@ -8,7 +10,8 @@ table percent_over_base(trim: Trim) -> Int {
 }
 
 // The method as README.md gives it, written apart from the code that it checks.
-fn plain_usual_price(car: Car, market: [Car], struck: [Int]) -> Int? {
+// This gives the id and the adjusted price of each comparison.
+fn plain_comparisons(car: Car, market: [Car]) -> List<(Int, Int)> {
   var candidates = List<(Int, Int, Int)>()
   for at, other in market {
     (years, miles) = (car.year - other.year, other.miles - car.miles)
@@ -20,9 +23,13 @@ fn plain_usual_price(car: Car, market: [Car], struck: [Int]) -> Int? {
     candidates.push((years.abs() * 12_000 + miles.abs(), at, price + for_trim))
   }
 
+  candidates.sorted()[..min(12, candidates.size)].map(((_, at, price)) => (market[at].id, price))
+}
+
+fn plain_usual_price(car: Car, market: [Car], struck: [Int]) -> Int? {
   var total = 0.0, count = 0.0
-  for place, (_, at, price) in candidates.sorted() {
-    if place >= 12 or struck.has(market[at].id) { continue }
+  for (id, price) in plain_comparisons(car, market) {
+    if struck.has(id) { continue }
     total += F64(price)
     count += 1.0
   }
@@ -60,5 +67,65 @@ test "any market's estimates match the plain method" (
 
   for car in market {
     expect appraise(car, market, struck).estimate?.usual == plain_usual_price(car, market, struck)
+  }
+}
+
+// Checks a car's appraisal by deleting the left-out listings, and then bringing back each alone.
+fn expect_plain_answers(car: Car, market: [Car], struck: [Int], remarks: [Remark], singles: [Int]) {
+  gone = market.filter(it => singles.has(it.id) or remarks.any(remark => it.remark == remark))
+  rest = market.filter(it => not gone.has(it))
+  var passed = List<(Int, Int)>()
+  for other in gone {
+    with_it = market.filter(it => it.id == other.id or not gone.has(it))
+    if plain_comparisons(car, with_it).any(((id, _)) => id == other.id) {
+      passed.push(
+        ((car.year - other.year).abs() * 12_000 + (car.miles - other.miles).abs(), other.id)
+      )
+    }
+  }
+
+  left_out = LeftOut { remarks: Set.of(remarks), singles: Set.of(singles) }
+  found = appraise(car, market, struck, left_out)
+  expect found.comparisons.map(it => (it.car.id, Int(it.adjusted))) == plain_comparisons(car, rest)
+  expect found.estimate?.usual == plain_usual_price(car, rest, struck)
+  expect found.passed_over.map(it => it.id) == passed.sorted().map(((_, id)) => id)
+  expect found.is_left_out == gone.has(car)
+}
+
+test "with listings left out, a model's cars have the plain method's answers" {
+  set_time_limit(120s)
+  model = each<models.Model>(:meridian, :tind, :lampo)
+  market = made_up.listings().filter(car => car.model == model)
+  remarks = Remark.all[..each(1, 6)]
+  (every_third, every_seventh) = (List.filled_by(666, i => 3 * i), List.filled_by(286, i => 7 * i))
+  for car in market {
+    expect_plain_answers(car, market, every_third, remarks, every_seventh)
+  }
+}
+
+// There are 30 cars or more, and many of them tie, so that places are often fought over.
+test "whatever is left out of any market, the answers are the plain method's" (
+  drawn: List<(u8, cars.Price, Remark?)>,
+  struck: List<u8>,
+  remarks: List<Remark>,
+  singles: List<u8>,
+) {
+  var market = List<Car>()
+  while market.size < 30 {
+    for (miles, price, remark) in drawn + [(0, 10_000, none)] {
+      market.push(Car {
+        id: market.size,
+        model: :pip,
+        year: 2020,
+        miles: Int(miles % 7) * 6000,
+        price,
+        remark,
+      })
+    }
+  }
+
+  (struck_ids, single_ids) = (struck.map(id => Int(id % 30)), singles.map(id => Int(id % 30)))
+  for car in market[..6] {
+    expect_plain_answers(car, market, struck_ids, remarks, single_ids)
   }
 }

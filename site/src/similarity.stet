@@ -58,9 +58,15 @@ pub fn comparables(car: Car, market: [Car]) -> List<Car> {
     }
   }
 
+  var similar = closest_first(car, market)
+  similar.truncate(max_comparables)
+  similar
+}
+
+// Returns every car that's comparable, however many there are.
+pub fn closest_first(car: Car, market: [Car]) -> List<Car> {
   var similar = market.filter(other => is_comparable(car, other))
   similar.sort_by(other => distance(car, other))
-  similar.truncate(max_comparables)
   similar
 }
 
