@@ -1,5 +1,6 @@
 header { padding-block: 0.8rem; background: #12382b }
-header .page { display: flex; align-items: center; justify-content: space-between; gap: 0.5rem }
+header .page { display: flex; flex-wrap: wrap; align-items: center; justify-content: space-between; gap: 0.5rem }
+.buttons { display: flex; gap: 0.5rem }
 header button { border: 1px solid #fff5; color: #f6f4ee }
 header button:hover { background: #fff2 }
 

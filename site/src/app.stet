@@ -3,16 +3,22 @@ import icons { Icon }
 import ./car_screen
 import ./method { Method }
 import ./search_screen
+import ./your_comparisons { YourComparisons }
 
 pub view Layout(children: view()) {
+  var is_choosing = false
   var is_explaining = false
 
   <header>
     <div class="page">
       <a href="/"><Icon name={icons.scale}/>"Used Cars Fairly Priced"</a>
-      <button class="ghost small" on.click={@is_explaining = true}>"How it works"</button>
+      <div class="buttons">
+        <button class="ghost small" on.click={@is_choosing = true}>"Your comparisons"</button>
+        <button class="ghost small" on.click={@is_explaining = true}>"How it works"</button>
+      </div>
     </div>
   </header>
+  if @is_choosing { <YourComparisons on.close={@is_choosing = false}/> }
   if @is_explaining { <Method on.close={@is_explaining = false}/> }
   <main class="page">children()</main>
   <footer class="page">"Every car, make and price here is made up. Nothing is for sale."</footer>

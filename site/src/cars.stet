@@ -36,6 +36,7 @@ pub table Remark | label: Str          | is_drawback: Bool {
   ex_rental      | "Former rental"     | true
   needs_work     | "Needs a clutch"    | true
 }
+
 pub Remark is Json
 
 pub table Paint | color: Literal {

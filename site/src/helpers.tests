@@ -1,5 +1,6 @@
 // Helpers for the page's tests.
 import test_tabs { BoundingBox, BrowserTab, css }
+import ./cars { Remark }
 
 // Reads a percentage such as `left` from an element's style, to the nearest whole one.
 pub fn percent_of(tab: BrowserTab, selector: Str, property: Str) -> Int {
@@ -17,3 +18,16 @@ pub fn place_of(tab: BrowserTab, selector: Str) -> (Int, Int) {
 }
 
 pub fn middle(box: BoundingBox) -> F64 { box.x + box.width / 2.0 }
+
+// Ticks or unticks these boxes in "Your comparisons".
+pub fn toggle_remarks(tab: BrowserTab, remarks: [Remark]) {
+  tab.click("Your comparisons")
+  for remark in remarks { tab.click(css("[name={remark.name}]")) }
+  tab.click("Done")
+}
+
+pub fn bring_all_back(tab: BrowserTab) {
+  tab.click("Your comparisons")
+  tab.click("Bring all back")
+  tab.click("Done")
+}

@@ -1,8 +1,9 @@
 // The state that the screens share.
 import storage
 import ./appraisals { Appraisal, appraise }
-import ./cars { Car }
+import ./cars { Car, Remark }
 import ./comparisons { Comparison }
+import ./left_out { LeftOut }
 import ./made_up
 import ./search
 import ./strikes { Strikes }
@@ -12,13 +13,23 @@ import ./strikes { Strikes }
 live first_release_strikes = storage.slot("strikes", Strikes {})
 live saved_strikes = storage.slot("strikes", @first_release_strikes.value, area: :unsent)
 
+// This has a slot of its own, so that no change to it can touch a strike.
+live saved_left_out = storage.slot("left-out", LeftOut {}, area: :unsent)
+
 pub live listings = made_up.listings()
-pub live appraised = search.appraise_all(@listings, @saved_strikes.value)
+pub live left_out = @saved_left_out.value
+pub live appraised = search.appraise_all(@listings, @saved_strikes.value, @left_out)
 
 pub fn appraisal_of(car: Car) -> Appraisal {
-  appraise(car, @listings, @saved_strikes.value.for_car(car.id))
+  appraise(car, @listings, @saved_strikes.value.for_car(car.id), @left_out)
 }
 
 pub fn toggle(car: Car, other: Comparison) { @saved_strikes.change(it => it.toggle(car, other)) }
 
 pub fn restore_all(car: Car) { @saved_strikes.change(it => it.restore_all(car.id)) }
+
+pub fn set_remark(remark: Remark, is_left_out: Bool) {
+  @saved_left_out.change(it => it.set_remark(remark, is_left_out))
+}
+
+pub fn bring_all_back() { @saved_left_out.set(LeftOut {}) }

@@ -2,6 +2,7 @@
 // only choose among finished appraisals.
 import ./appraisals { Appraisal, appraise }
 import ./cars { Car }
+import ./left_out { LeftOut }
 import ./models { Body, Model }
 import ./strikes { Strikes }
 
@@ -70,11 +71,11 @@ fn is_within(amount: Int, limit: Limit?) -> Bool {
   amount <= most
 }
 
-pub fn appraise_all(market: [Car], strikes: Strikes) -> List<Appraisal> {
+pub fn appraise_all(market: [Car], strikes: Strikes, left_out: LeftOut) -> List<Appraisal> {
   // Every listing is kept, and in its place.
   claim result.map(found => found.car) == market
 
-  market.map(car => appraise(car, market, strikes.for_car(car.id)))
+  market.map(car => appraise(car, market, strikes.for_car(car.id), left_out))
 }
 
 pub fn find(appraised: [Appraisal], filters: Filters, order: Order) -> List<Appraisal> {
@@ -121,11 +122,12 @@ spec fn may_precede(first: Appraisal, second: Appraisal, order: Order) -> Bool {
 pub proof fn filters_never_alter_an_estimate(
   market: [Car],
   strikes: Strikes,
+  left_out: LeftOut,
   filters: Filters,
   order: Order,
 ) {
-  claim every found in find(appraise_all(market, strikes), filters, order) {
-    found == appraise(found.car, market, strikes.for_car(found.car.id))
+  claim every found in find(appraise_all(market, strikes, left_out), filters, order) {
+    found == appraise(found.car, market, strikes.for_car(found.car.id), left_out)
   }
 }
 
@@ -133,15 +135,16 @@ pub proof fn filters_never_alter_an_estimate(
 pub proof fn every_allowed_listing_is_found_once(
   market: [Car],
   strikes: Strikes,
+  left_out: LeftOut,
   filters: Filters,
   order: Order,
 ) {
   claim is_permutation(
-    find(appraise_all(market, strikes), filters, order).map(found => found.car),
+    find(appraise_all(market, strikes, left_out), filters, order).map(found => found.car),
     market.filter(car => filters.allows(car)),
   )
 
-  appraised = appraise_all(market, strikes)
+  appraised = appraise_all(market, strikes, left_out)
   allowed = appraised.filter(found => filters.allows(found.car))
   prove allowed.map(found => found.car)
     == appraised.map(found => found.car).filter(car => filters.allows(car))

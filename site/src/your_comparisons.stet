@@ -1,0 +1,52 @@
+// Where the buyer says which listings count for no car.
+import widgets/dialog
+import ./cars { Remark }
+import ./left_out { LeftOut }
+import ./market
+
+// A sheet is as tall as the window, so its controls stay put when its list changes.
+pub view YourComparisons(on.close) {
+  fn bring_all_back() {
+    market.bring_all_back()
+
+    // The button that was pressed is now disabled.
+    Window.focus("done")
+  }
+
+  <dialog.Sheet side={:right} class="choices" aria-label="Your comparisons" on.close={on.close()}>
+    <div class="sections">
+      <hgroup>
+        <h2 tabindex="-1" autofocus>"Your comparisons"</h2>
+        <p>
+          "A listing that you leave out counts toward no car's usual price, and the next closest "
+          "takes its place. It stays in the results."
+        </p>
+      </hgroup>
+      <fieldset>
+        <legend>"Leave out by seller's remark"</legend>
+        for remark in Remark.all { <RemarkBox remark={remark}/> }
+      </fieldset>
+    </div>
+    <footer>
+      <button disabled={market.left_out == LeftOut {}} on.click={bring_all_back()}>
+        "Bring all back"
+      </button>
+      <button id="done" class="primary" on.click={on.close()}>"Done"</button>
+    </footer>
+  </dialog.Sheet>
+}
+
+view RemarkBox(remark: Remark) {
+  live count = market.listings.count(car => car.remark == remark)
+
+  <label>
+    <input
+      type="checkbox"
+      name={remark.name}
+      checked={market.left_out.remarks.has(remark)}
+      on.change={market.set_remark(remark, checked)}
+    />
+    <span>{remark.label}</span>
+    <small>{@count.with_noun("listing", "listings")}</small>
+  </label>
+}
