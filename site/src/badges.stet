@@ -1,4 +1,5 @@
 // The small labels that go with a car.
+import icons { Icon }
 import ./cars { Car }
 import ./verdicts { Estimate }
 
@@ -23,4 +24,8 @@ pub view Notes(car: Car) {
   if car.remark is some(remark) {
     <span class="badge" class.warning={remark.is_drawback}>{remark.label}</span>
   }
+}
+
+pub view LeftOutBadge() {
+  <span class="badge left-out"><Icon name={icons.eye_off}/>"Left out of comparisons"</span>
 }

@@ -1,7 +1,7 @@
 // One car in the results.
 import router
 import ./appraisals { Appraisal }
-import ./badges { Notes, VerdictBadge }
+import ./badges { LeftOutBadge, Notes, VerdictBadge }
 import ./car_picture { CarPicture }
 import ./verdicts { Estimate }
 import ./words
@@ -25,6 +25,7 @@ pub view CarCard(appraisal: Appraisal) {
       } else {
         <p class="gap muted">{words.why_no_verdict(appraisal)}</p>
       }
+      if appraisal.is_left_out { <LeftOutBadge/> }
     </div>
     <div class="picture">
       <div class="notes"><Notes car={@car}/></div>
@@ -35,7 +36,8 @@ pub view CarCard(appraisal: Appraisal) {
 
 fn basis(appraisal: Appraisal) -> Text {
   kind = if appraisal.car.damage.is_serious { "similar damaged" } else { "similar" }
-  edits = words.strike_note(appraisal.struck_count()).map(note => " · {note}") else ""
+  changes = words.changes(appraisal.struck_count(), appraisal.passed_over.size)
+  edits = changes.map(note => " · {note}").join("")
   "Against {appraisal.prices().size} {kind} cars{edits}"
 }
 

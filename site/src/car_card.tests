@@ -1,13 +1,17 @@
-import test_tabs { BrowserTab, css, open_blank_tab }
-import ./made_up
+import test_tabs { BrowserTab, css, open_blank_tab, open_tab }
+import ./cars { Remark }
+import ./helpers { search_for, toggle_remarks }
 
 with test_tabs
 
 // Searches for a car, and returns its card's verdict, its gap and any warning.
 fn card_for(tab: BrowserTab, id: Int) -> List<Text> {
-  car = made_up.listings()[id - 1]
-  tab.visit("/?model={car.model.name}&age={car.age()}&miles={car.miles}&budget={car.price}")
-  tab.texts(css(".car:has(a[href^='/cars/{id}?']) :is(.verdict, .gap, .dissent)"))
+  tab.texts(css("{search_for(tab, id)} :is(.verdict, .gap, .dissent)"))
+}
+
+// The same, with what the card says of the buyer's choices.
+fn whole_card_for(tab: BrowserTab, id: Int) -> List<Text> {
+  tab.texts(css("{search_for(tab, id)} :is(.verdict, .gap, .basis, .dissent, .left-out)"))
 }
 
 test "a card doesn't warn of a fair price, or when no more than half are cheaper" {
@@ -35,4 +39,41 @@ test "a high price's card warns once a strike leaves most of them dearer" {
   tab.click("Strike out car 1")
   expect card_for(tab, 887)
     == ["High price", "$781 (5%) above the usual $17,269", "But 6 of these 11 cost more"]
+}
+
+test "a card counts the listings passed over, after its strikes, and its warning follows" {
+  set_time_limit(120s)
+  tab = open_tab("/cars/557")
+  tab.click("Strike out car 2")
+  toggle_remarks(tab, [:customized])
+  expect whole_card_for(tab, 557) == [
+    "Fair price",
+    "$308 (2%) below the usual $12,908",
+    "Against 12 similar cars · you left out 1",
+  ]
+  tab.visit("/cars/557")
+  tab.click("Strike out car 10")
+  expect whole_card_for(tab, 557)[2]
+    == "Against 11 similar cars · you struck out 1 · you left out 1"
+}
+
+test "a left-out listing's card says so, and keeps its verdict" {
+  set_time_limit(120s)
+  tab = open_tab("/cars/1069")
+  toggle_remarks(tab, [:must_sell])
+  expect whole_card_for(tab, 1069) == [
+    "Great price",
+    "$2,620 (26%) below the usual $9,920",
+    "Against 12 similar cars · you left out 2",
+    "Left out of comparisons",
+  ]
+
+  toggle_remarks(tab, Remark.all.filter(remark => remark != :must_sell))
+  expect whole_card_for(tab, 158) == [
+    "High price",
+    "$1,026 (5%) above the usual $19,874",
+    "Against 12 similar cars · you left out 7",
+  ]
+  expect whole_card_for(tab, 49)
+    == ["No verdict", "Only 4 similar cars left. A verdict needs 5.", "Left out of comparisons"]
 }

@@ -1,6 +1,7 @@
 // Helpers for the page's tests.
 import test_tabs { BoundingBox, BrowserTab, css }
 import ./cars { Remark }
+import ./made_up
 
 // Reads a percentage such as `left` from an element's style, to the nearest whole one.
 pub fn percent_of(tab: BrowserTab, selector: Str, property: Str) -> Int {
@@ -30,4 +31,11 @@ pub fn bring_all_back(tab: BrowserTab) {
   tab.click("Your comparisons")
   tab.click("Bring all back")
   tab.click("Done")
+}
+
+// Searches for a car, and returns a selector for its card.
+pub fn search_for(tab: BrowserTab, id: Int) -> Text {
+  car = made_up.listings()[id - 1]
+  tab.visit("/?model={car.model.name}&age={car.age()}&miles={car.miles}&budget={car.price}")
+  ".car:has(a[href^='/cars/{id}?'])"
 }

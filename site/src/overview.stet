@@ -35,7 +35,9 @@ view Pick(label: Str, appraisal: Appraisal) {
     <small>{label}</small>
     <b>"{appraisal.car.title()}, {words.dollars(appraisal.car.price)}"</b>
     <span>{appraisal.estimate.map(it => "{words.gap(it)} usual") else "No verdict"}</span>
-    if words.strike_note(appraisal.struck_count()) is some(note) { <small>{note}</small> }
+    for note in words.changes(appraisal.struck_count(), appraisal.passed_over.size) {
+      <small>{note}</small>
+    }
     <SeriousDamage car={appraisal.car}/>
   </a>
 }
@@ -93,7 +95,7 @@ view Callout(point: Point) {
     <p class.leftward={point.left > 50.0}>
       <b>"{point.car.title()}, {words.dollars(point.car.price)}"</b>
       <span>"{words.gap(point.estimate)} usual"</span>
-      if words.strike_note(point.struck_count) is some(note) { <span>{note}</span> }
+      for note in words.changes(point.struck_count, point.passed_over_count) { <span>{note}</span> }
       <SeriousDamage car={point.car}/>
     </p>
   </div>

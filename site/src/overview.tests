@@ -1,5 +1,6 @@
 // The figures here were worked out from the raw listings, apart from the page's code.
 import test_tabs { css, open_tab }
+import ./helpers { toggle_remarks }
 
 with test_tabs
 
@@ -70,4 +71,21 @@ test "the cheapest car tells of its strikes, even with no verdict" {
   tab.click("Strike out car 3")
   tab.visit("/")
   expect tab.texts(css(".pick small")) == ["Furthest below usual", "Cheapest", "you struck out 2"]
+}
+
+test "the picks and the callout tell of listings passed over, after any strikes" {
+  set_time_limit(120s)
+
+  // This finds only car 1069.
+  tab = open_tab("/?budget=8000&age=6&model=pip&damage=hide")
+  toggle_remarks(tab, [:must_sell])
+  tab.point_at(scatter, 50.0, 8.0)
+  expect tab.texts(css(".callout span")) == ["$2,620 (26%) below usual", "you left out 2"]
+  tab.click(css(".pick:first-child"))
+  tab.click("Strike out car 1")
+  tab.back()
+  notes: List<Text> = ["you struck out 1", "you left out 2"]
+  expect tab.texts(css(".pick small:not(:first-child)")) == notes + notes
+  tab.point_at(scatter, 50.0, 8.0)
+  expect tab.texts(css(".callout span"))[1..] == notes
 }

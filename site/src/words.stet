@@ -60,9 +60,12 @@ pub fn basis(appraisal: Appraisal) -> Text {
   "{dollars(original.usual)} before you struck out {struck}"
 }
 
-// What the search says beside a car that has this many strikes.
-pub fn strike_note(count: Int) -> Text? {
-  if count > 0 { "you struck out {count}" } else { none }
+// What the search says beside a car whose comparisons the buyer has changed.
+pub fn changes(struck: Int, passed_over: Int) -> List<Text> {
+  var notes = List<Text>()
+  if struck > 0 { notes.push("you struck out {struck}") }
+  if passed_over > 0 { notes.push("you left out {passed_over}") }
+  notes
 }
 
 // What a card says when most of the prices that count are against its verdict.
@@ -113,7 +116,8 @@ pub fn why_no_verdict(appraisal: Appraisal) -> Text {
     "Only {count.with_noun("similar car", "similar cars")}"
   }
 
-  state = if appraisal.struck_count() > 0 { "left" } else { "listed" }
+  is_thinned = appraisal.struck_count() > 0 or not appraisal.passed_over.is_empty()
+  state = if is_thinned { "left" } else { "listed" }
   "{cars} {state}. A verdict needs {min_comparisons}."
 }
 
