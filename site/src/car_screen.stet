@@ -9,12 +9,14 @@ import ./caution_list { CautionList }
 import ./comparison_plot { ComparisonPlot }
 import ./comparison_table { ComparisonTable }
 import ./market
+import ./own_choice { OwnChoice }
 import ./verdict_panel { VerdictPanel }
 import ./words
 
 view CarScreen(id: Int) at "/cars/{id}" in Layout {
   if market.listings.first_where(listed => listed.id == id) is some(car) {
     <Heading car={car}/>
+    <OwnChoice car={car}/>
     <Workings car={car}/>
   } else {
     <NotFound/>

@@ -1,5 +1,5 @@
 // Helpers for the page's tests.
-import test_tabs { BoundingBox, BrowserTab, css }
+import test_tabs { BoundingBox, BrowserTab, css, open_tab }
 import ./cars { Remark }
 import ./made_up
 
@@ -38,4 +38,25 @@ pub fn search_for(tab: BrowserTab, id: Int) -> Text {
   car = made_up.listings()[id - 1]
   tab.visit("/?model={car.model.name}&age={car.age()}&miles={car.miles}&budget={car.price}")
   ".car:has(a[href^='/cars/{id}?'])"
+}
+
+// Opens a tab in which these listings have been left out singly.
+pub fn open_without(singles: [Int], address: Str) -> BrowserTab {
+  tab = open_tab(address)
+  tab.store(:unsent, "left-out", `{"singles":[` + singles.map(id => "{id}").join(",") + "]}")
+  tab
+}
+
+// Returns the cars that a list's or a table's rows link to.
+pub fn linked_ids(tab: BrowserTab, rows: Str) -> List<Int> {
+  List.filled_by(tab.count(css(rows)), i => {
+    href = tab.attribute(css("{rows}:nth-child({i + 1}) a"), "href") else panic("it has no link")
+    href["/cars/".size..].cut('?').0.to_int() else panic("that isn't a car's address")
+  })
+}
+
+// True if all of it is between these two heights of the window.
+pub fn is_in_view(tab: BrowserTab, target: Str, top: F64, bottom: F64) -> Bool {
+  box = tab.bounding_box(target)
+  top - 1.0 < box.y and box.y + box.height < bottom + 1.0
 }

@@ -32,4 +32,8 @@ pub fn set_remark(remark: Remark, is_left_out: Bool) {
   @saved_left_out.change(it => it.set_remark(remark, is_left_out))
 }
 
+pub fn set_single(car: Car, is_left_out: Bool) {
+  @saved_left_out.change(it => it.set_single(car.id, is_left_out))
+}
+
 pub fn bring_all_back() { @saved_left_out.set(LeftOut {}) }

@@ -1,6 +1,7 @@
 // How figures and verdicts are put into words.
 import ./appraisals { Appraisal, min_comparisons }
 import ./cars { Car }
+import ./left_out { LeftOut }
 import ./verdicts { Estimate }
 
 pub fn dollars(amount: Int) -> Text { "${amount.with_commas()}" }
@@ -66,6 +67,16 @@ pub fn changes(struck: Int, passed_over: Int) -> List<Text> {
   if struck > 0 { notes.push("you struck out {struck}") }
   if passed_over > 0 { notes.push("you left out {passed_over}") }
   notes
+}
+
+// Why a listing is left out.
+pub fn reasons(car: Car, left_out: LeftOut) -> List<Text> {
+  claim result.is_empty() == not left_out.has(car)
+
+  var found = List<Text>()
+  if left_out.ticked_remark(car) is some(remark) { found.push("Left out by remark: {remark.label}") }
+  if left_out.singles.has(car.id) { found.push("Left out singly") }
+  found
 }
 
 // What a card says when most of the prices that count are against its verdict.

@@ -2,6 +2,7 @@
 import widgets/dialog
 import ./cars { Remark }
 import ./left_out { LeftOut }
+import ./left_out_list { LeftOutList }
 import ./market
 
 // A sheet is as tall as the window, so its controls stay put when its list changes.
@@ -26,6 +27,7 @@ pub view YourComparisons(on.close) {
         <legend>"Leave out by seller's remark"</legend>
         for remark in Remark.all { <RemarkBox remark={remark}/> }
       </fieldset>
+      <Singles on.open={on.close()}/>
     </div>
     <footer>
       <button disabled={market.left_out == LeftOut {}} on.click={bring_all_back()}>
@@ -49,4 +51,27 @@ view RemarkBox(remark: Remark) {
     <span>{remark.label}</span>
     <small>{@count.with_noun("listing", "listings")}</small>
   </label>
+}
+
+view Singles(on.open) {
+  // A saved id that names no listing has no row.
+  live cars =
+    market.left_out.singles.filter_map(id => market.listings.first_where(it => it.id == id))
+
+  fn focus_near(place: Int) {
+    if @cars.is_empty() {
+      Window.focus("singles")
+    } else {
+      Window.focus_match("#singles button", min(place, @cars.size - 1))
+    }
+  }
+
+  <section id="singles" tabindex="-1" aria-label="Left out singly">
+    <h3>"Left out singly"</h3>
+    if @cars.is_empty() {
+      <p>"None. Press “Leave out everywhere” on a car's screen, or on one of its comparisons."</p>
+    } else {
+      <LeftOutList cars={@cars} on.brought_back={focus_near(value)} on.open={on.open()}/>
+    }
+  </section>
 }

@@ -1,6 +1,6 @@
 // The figures here are the owner's.
-import test_tabs { BrowserTab, css, open_tab }
-import ./helpers { bring_all_back, toggle_remarks }
+import test_tabs { BrowserTab, css, open_tab, wait }
+import ./helpers { bring_all_back, is_in_view, linked_ids, open_without, toggle_remarks }
 import ./verdicts { Verdict }
 
 with test_tabs
@@ -121,4 +121,61 @@ test "a strike is hidden with its car, and returns with it unless all were resto
   bring_all_back(tab)
   expect tab.texts(css("#usual, .struck .index")).join(" ")
     == if restores { "$13,213" } else { "$12,663 2 11" }
+}
+
+test "the cars left out singly are listed, and a link opens one with the search kept" {
+  set_time_limit(120s)
+
+  // There's no car 9999.
+  tab = open_without([1637, 9999], "/cars/374?model=osprey")
+  tab.click("Leave out everywhere")
+  tab.reload()
+  tab.click("Your comparisons")
+  expect linked_ids(tab, "#singles li") == [1637, 374]
+  tab.click(css("#singles li:first-child a"))
+  expect tab.address() == "/cars/1637?model=osprey" and tab.count(css("dialog")) == 0
+  expect tab.is_visible("Left out of comparisons")
+}
+
+test "bringing all back clears remarks and singles, and keeps the strikes" {
+  set_time_limit(120s)
+  tab = open_without([1637], "/cars/557")
+  tab.click("Strike out car 2")
+  toggle_remarks(tab, [:customized, :ex_rental])
+  bring_all_back(tab)
+  tab.reload()
+  tab.click("Your comparisons")
+  expect tab.count(css("#singles li, dialog :checked")) == 0 and usual(tab) == "$12,900"
+}
+
+test "as a long list empties, the focus stays in view on the nearest row, and then on the section" {
+  set_time_limit(120s)
+  var ids = List.filled_by(12, i => i + 1)
+  tab = open_without(ids, "/cars/557")
+  tab.resize(320, 568)
+  tab.click("Your comparisons")
+  bottom = tab.bounding_box(css("dialog footer")).y
+  tab.focus(css("#singles li:nth-child(7) button"))
+  while not ids.is_empty() {
+    place = min(7, ids.size)
+    expect tab.is_focused(css("#singles li:nth-child({place}) button"))
+    expect is_in_view(tab, css(":focus"), 0.0, bottom)
+    tab.press("enter")
+    _ = ids.remove(place - 1)
+    expect linked_ids(tab, "#singles li") == ids
+  }
+
+  expect tab.is_focused(css("#singles")) and is_in_view(tab, css(":focus"), 0.0, bottom)
+}
+
+test "a double click brings back one car, and not the next as well" {
+  set_time_limit(120s)
+  tab = open_without([374, 1637, 810], "/cars/557")
+  tab.resize(each(320, 1280), 800)
+  tab.click("Your comparisons")
+  for left in [2, 1, 0] {
+    wait(1s)
+    tab.double_click(css("#singles li:first-child button"))
+    expect tab.count(css("#singles li")) == left and tab.count(css("#singles:focus-within")) == 1
+  }
 }

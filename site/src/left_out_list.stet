@@ -1,0 +1,34 @@
+// Listings that are left out, each with its reasons.
+import router
+import ./cars { Car }
+import ./market
+import ./words
+
+// `on.brought_back` is given the place of the row whose "Bring back" was pressed.
+pub view LeftOutList(cars: [Car], on.brought_back: Int, on.open) {
+  <ul>
+    for place, car in cars key car.id {
+      <li>
+        <div>
+          <a href={router.with_current_query("/cars/{car.id}")} on.click={on.open()}>
+            {car.title()}
+          </a>
+          <span>"{words.miles(car.miles)} · "<b class="price">{words.dollars(car.price)}</b></span>
+          for reason in words.reasons(car, market.left_out) { <small class="reason">{reason}</small> }
+        </div>
+        if market.left_out.singles.has(car.id) {
+          <button
+            class="small"
+            aria-label="Bring back {car.title()}, {words.miles(car.miles)}"
+            on.click={
+              market.set_single(car, false)
+              on.brought_back(place)
+            }
+          >
+            "Bring back"
+          </button>
+        }
+      </li>
+    }
+  </ul>
+}
