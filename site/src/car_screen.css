@@ -6,7 +6,7 @@ h1 { font-size: clamp(1.5rem, 3.5vw, 2.25rem) }
 .about { display: flex; flex-wrap: wrap; align-items: center; gap: 0.3rem 0.5rem; margin-top: 0.3rem }
 .facts { color: var(--muted-foreground) }
 
-.workings, .summary { display: grid; grid-template-columns: minmax(0, 1fr); gap: 1rem; align-items: start }
+.workings, .summary, .evidence { display: grid; grid-template-columns: minmax(0, 1fr); gap: 1rem; align-items: start }
 
 @media (width < 72rem) {
   .summary { display: contents }

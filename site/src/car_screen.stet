@@ -10,6 +10,7 @@ import ./comparison_plot { ComparisonPlot }
 import ./comparison_table { ComparisonTable }
 import ./market
 import ./own_choice { OwnChoice }
+import ./passed_over_panel { PassedOverPanel }
 import ./verdict_panel { VerdictPanel }
 import ./words
 
@@ -51,6 +52,9 @@ view Workings(car: Car) {
       }
       <CautionList appraisal={@appraisal}/>
     </div>
-    <ComparisonTable appraisal={@appraisal} pointed={edit @pointed}/>
+    <div class="evidence">
+      <ComparisonTable appraisal={@appraisal} pointed={edit @pointed}/>
+      <PassedOverPanel appraisal={@appraisal}/>
+    </div>
   </div>
 }

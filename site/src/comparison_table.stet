@@ -58,7 +58,7 @@ pub view ComparisonTable(appraisal: Appraisal, edit pointed: Int?) {
       table={@table}
       label="Comparisons"
       cards={false}
-      empty="No listed car is close enough to compare."
+      empty={why_empty(appraisal)}
     >
       view row(index, row) {
         other = @compared[row.record.number - 1]
@@ -100,6 +100,14 @@ fn scope(car: Car) -> Text {
   "The closest {car.model.label} listings {damage} serious damage, within "
     + "{words.years(max_years_apart)} and {words.miles(max_miles_apart)}. "
     + "Each price is adjusted to a {car.year} with {words.miles(car.miles)} and {car.trim.label} trim."
+}
+
+fn why_empty(appraisal: Appraisal) -> Str {
+  if appraisal.passed_over.is_empty() {
+    "No listed car is close enough to compare."
+  } else {
+    "Every listed car that's close enough is left out."
+  }
 }
 
 view StrikeButton(number: Int, car: Car, other: Comparison) {

@@ -60,3 +60,10 @@ pub fn is_in_view(tab: BrowserTab, target: Str, top: F64, bottom: F64) -> Bool {
   box = tab.bounding_box(target)
   top - 1.0 < box.y and box.y + box.height < bottom + 1.0
 }
+
+// True if what has the focus on a car's screen is in the window, and not under the verdict.
+pub fn is_focus_in_view(tab: BrowserTab, height: Int) -> Bool {
+  verdict = tab.bounding_box(css("[aria-label=Verdict]"))
+  is_in_view(tab, css(":focus"), 0.0, F64(height))
+    and not tab.bounding_box(css(":focus")).overlaps(verdict)
+}

@@ -7,6 +7,7 @@ import ./left_out { LeftOut }
 import ./made_up
 import ./search
 import ./strikes { Strikes }
+import ./verdicts { Estimate }
 
 // The area :unsent outlasts a crash. The first release saved to :local, and those strikes stand in
 // until the buyer's next press.
@@ -23,6 +24,9 @@ pub live appraised = search.appraise_all(@listings, @saved_strikes.value, @left_
 pub fn appraisal_of(car: Car) -> Appraisal {
   appraise(car, @listings, @saved_strikes.value.for_car(car.id), @left_out)
 }
+
+// The car's estimate with nothing left out or struck out.
+pub fn untouched_estimate(car: Car) -> Estimate? { appraise(car, @listings, []).estimate }
 
 pub fn toggle(car: Car, other: Comparison) { @saved_strikes.change(it => it.toggle(car, other)) }
 

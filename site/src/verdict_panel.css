@@ -1,7 +1,7 @@
 section { display: grid; gap: 0.4rem; padding: 0.8rem 1.1rem }
 
 dl { display: grid; grid-template-columns: 2fr 4fr }
-dt, #basis { letter-spacing: 0; color: var(--muted-foreground); font-size: 0.82rem; font-weight: 400 }
+dt, #basis, #untouched { letter-spacing: 0; color: var(--muted-foreground); font-size: 0.82rem; font-weight: 400 }
 dd { font-size: clamp(1.4rem, 3vw, 2rem); font-weight: 700; letter-spacing: -0.02em; line-height: 1.15 }
 
 .outcome { display: flex; align-items: center; gap: 0.6rem; color: var(--tone); font-size: clamp(0.8rem, 2.5vw, 1rem) }
@@ -19,4 +19,5 @@ dd { font-size: clamp(1.4rem, 3vw, 2rem); font-weight: 700; letter-spacing: -0.0
 
   /* A control that gets the focus is scrolled clear of it. */
   :global(html:has(#usual)) { scroll-padding-top: 11rem }
+  :global(html:has(#untouched)) { scroll-padding-top: 13.5rem }
 }

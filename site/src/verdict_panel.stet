@@ -1,6 +1,7 @@
 // A car's asking price, usual price and verdict.
 import ./appraisals { Appraisal }
 import ./badges { VerdictBadge }
+import ./market
 import ./words
 
 pub view VerdictPanel(appraisal: Appraisal) {
@@ -23,5 +24,8 @@ pub view VerdictPanel(appraisal: Appraisal) {
         }
       </b>
     </p>
+    if not appraisal.passed_over.is_empty() {
+      <p id="untouched">{words.untouched(market.untouched_estimate(appraisal.car))}</p>
+    }
   </section>
 }

@@ -61,6 +61,10 @@ pub fn basis(appraisal: Appraisal) -> Text {
   "{dollars(original.usual)} before you struck out {struck}"
 }
 
+pub fn untouched(estimate: Estimate?) -> Text {
+  "With nothing left out or struck out: {estimate.map(it => dollars(it.usual)) else "no verdict"}"
+}
+
 // What the search says beside a car whose comparisons the buyer has changed.
 pub fn changes(struck: Int, passed_over: Int) -> List<Text> {
   var notes = List<Text>()
