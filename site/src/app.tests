@@ -1,4 +1,5 @@
 import test_tabs { css, open_tab }
+import ./helpers { open_without }
 
 with test_tabs
 
@@ -66,7 +67,7 @@ test "the verdict doesn't hide a row that's reached by the keyboard" {
   tab = open_tab("/cars/158")
   tab.resize(1024, 700)
   tab.focus("Strike out car 12")
-  for _ in 0..14 { tab.press("shift+tab") }
+  for _ in 0..21 { tab.press("shift+tab") }
   expect tab.is_focused("Strike out car 5")
   verdict = tab.bounding_box(css("[aria-label=Verdict]"))
   expect not tab.bounding_box("Strike out car 5").overlaps(verdict)
@@ -74,7 +75,9 @@ test "the verdict doesn't hide a row that's reached by the keyboard" {
 
 test "each of a car's controls is in view when it has the focus, going down or back up" {
   set_time_limit(180s)
-  tab = open_tab("/cars/158")
+
+  // With its first comparison left out, the verdict has another line.
+  tab = open_without(each<List<Int>>([], [1635]), "/cars/158")
   (width, height) = each((320, 568), (1024, 700), (1280, 600))
   tab.resize(width, height)
   tab.focus("Back to results")

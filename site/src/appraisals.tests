@@ -1,3 +1,4 @@
+import ./made_up
 import ./samples { finch, finches }
 
 const seven = finches([7000, 9000, 9500, 10_000, 10_500, 11_000, 16_000])
@@ -49,4 +50,16 @@ test "a left-out listing is replaced, and is passed over only if it would get a 
   expect chosen_without(20, [1, 14]) == ([2, 3, 4, 5, 6, 7, 8, 9, 10, 11, 12, 13], [])
   expect chosen_without(20, [3, 14, 16]) == ([2, 4, 5, 6, 7, 8, 9, 10, 11, 12, 13, 15], [3, 14])
   expect chosen_without(4, [4, 2, 3]) == ([], [2, 3, 4])
+}
+
+test "leaving out car 374 changes just 18 estimates, and not its own" {
+  set_time_limit(120s)
+  (market, left_out) = (made_up.listings(), LeftOut { singles: Set.of([374]) })
+  changed = market
+    .filter(
+      car => appraise(car, market, [], left_out).estimate != appraise(car, market, []).estimate
+    )
+    .map(car => car.id)
+  expect changed.size == 18 and changed.has(993) and not changed.has(374)
+  expect appraise(market[992], market, []).estimate?.usual == 12_949
 }

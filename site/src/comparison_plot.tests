@@ -235,7 +235,7 @@ test "a row keeps its mark as the keyboard scrolls other rows under the pointer"
   tab.resize(1280, 600)
   tab.click("Strike out car 1")
   for number in 2..=12 {
-    for _ in 0..2 { tab.press("tab") }
+    for _ in 0..3 { tab.press("tab") }
     expect tab.texts(css(".pointed .index")) == ["{number}"]
   }
 

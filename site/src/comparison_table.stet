@@ -13,11 +13,21 @@ import ./similarity { max_miles_apart, max_years_apart }
 import ./words
 
 // What the table sorts by. Comparisons are numbered from 1, closest first.
-data Row { number: Int, asking: Int, for_year: Int, for_miles: Int, for_trim: Int, adjusted: Int }
+data Row {
+  id: Int,
+  number: Int,
+  asking: Int,
+  for_year: Int,
+  for_miles: Int,
+  for_trim: Int,
+  adjusted: Int,
+}
+
 pub Row is fields.Fields
 
 fn row_for(number: Int, other: Comparison) -> Row {
   Row {
+    id: other.car.id,
     number,
     asking: other.car.price,
     for_year: other.for_year,
@@ -40,7 +50,22 @@ const columns = [
 pub view ComparisonTable(appraisal: Appraisal, edit pointed: Int?) {
   live compared = appraisal.comparisons
   live rows = List.filled_by(@compared.size, i => row_for(i + 1, @compared[i]))
-  live table = data_table.table(@rows, row => "{row.number}", columns, default_sort: "number")
+
+  // A row is known by its car, so the one that moves up has new buttons, which ignore the second
+  // half of a double click.
+  live table = data_table.table(@rows, row => "{row.id}", columns, default_sort: "number")
+
+  // `place` counts the rows as they're drawn, which may be sorted.
+  fn leave_out(other: Car, place: Int) {
+    market.set_single(other, true)
+    pointing.leave(edit @pointed, other.id)
+    rows_left = market.appraisal_of(appraisal.car).comparisons.size
+    if rows_left == 0 {
+      Window.focus_match("#passed-over a", 0)
+    } else {
+      Window.focus_match("td .leave-out", min(place, rows_left - 1))
+    }
+  }
 
   <section class="panel">
     <header>
@@ -53,13 +78,12 @@ pub view ComparisonTable(appraisal: Appraisal, edit pointed: Int?) {
         <Icon name={icons.rotate_ccw}/>"Restore all"
       </button>
       <p id="scope">{scope(appraisal.car)}</p>
+      <p>
+        "Striking out changes only this estimate. Leaving out applies to every car's, and brings "
+        "in the next closest."
+      </p>
     </header>
-    <data_table.Table
-      table={@table}
-      label="Comparisons"
-      cards={false}
-      empty={why_empty(appraisal)}
-    >
+    <data_table.Table table={@table} label="Comparisons" cards={false} empty={why_empty(appraisal)}>
       view row(index, row) {
         other = @compared[row.record.number - 1]
         <data_table.TableRow
@@ -78,6 +102,7 @@ pub view ComparisonTable(appraisal: Appraisal, edit pointed: Int?) {
                 number={shown.number}
                 car={other.car}
                 class.struck={other.is_struck}
+                on.leave_out={leave_out(other.car, index)}
               />
               "asking" => <span class="sum asking">{words.dollars(shown.asking)}</span>
               "for_year" => <span class="sum for-year">{words.signed_dollars(shown.for_year)}</span>
@@ -122,12 +147,19 @@ view StrikeButton(number: Int, car: Car, other: Comparison) {
   </button>
 }
 
-view CarCell(number: Int, car: Car, ...div) {
+view CarCell(number: Int, car: Car, on.leave_out, ...div) {
   <div class="other" ...>
     <span class="index">{number}</span>
     <div>
       <a href={router.with_current_query("/cars/{car.id}")}>{words.year_and_miles(car)}</a>
       <div class="notes"><small>{car.trim.label}</small><Notes car={car}/></div>
+      <button
+        class="leave-out link"
+        aria-label="Leave out everywhere: car {number}"
+        on.click={on.leave_out()}
+      >
+        "Leave out everywhere"
+      </button>
     </div>
   </div>
 }

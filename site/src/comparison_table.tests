@@ -1,4 +1,5 @@
 import test_tabs { css, open_tab }
+import ./helpers { is_focus_in_view, linked_ids }
 
 with test_tabs
 
@@ -17,4 +18,64 @@ test "at any width, a row's five sums stand apart on one line, with nothing to s
       }
     }
   }
+}
+
+// From here on, the figures are the owner's.
+test "a row that's left out is replaced by the next closest car" {
+  set_time_limit(120s)
+  tab = open_tab("/cars/557")
+  tab.click("Leave out everywhere: car 2")
+  expect linked_ids(tab, "tbody tr")[11] == 1637
+  expect tab.texts(css("tr:nth-child(12) .sum")) == ["$13,400", "$0", "−$409", "$0", "$12,991"]
+  expect tab.texts(css("#usual, #untouched"))
+    == ["$12,908", "With nothing left out or struck out: $13,213"]
+  expect open_tab("/cars/993").texts(css("#usual, .outcome .verdict")) == ["$12,566", "High price"]
+
+  tab.click("Leave out everywhere: car 12")
+  expect linked_ids(tab, "tbody tr")[11] == 810 and tab.texts(css("#usual")) == ["$12,923"]
+  expect linked_ids(tab, "#passed-over li") == [374, 1637]
+}
+
+test "a strike stays with its car as the rows move, and while that car is left out" {
+  set_time_limit(120s)
+  tab = open_tab("/cars/557")
+  tab.click("Strike out car 2")
+  tab.click("Strike out car 11")
+  tab.click("Leave out everywhere: car 2")
+  expect tab.texts(css("#usual, .struck .index, .disc[aria-pressed='true']"))
+    == ["$12,693", "10", "10"]
+  tab.click(css("#passed-over button"))
+  expect tab.texts(css("#usual, .struck .index")) == ["$12,663", "2", "11"]
+}
+
+test "a double click leaves out one car, and presses nothing of the next" {
+  set_time_limit(120s)
+  tab = open_tab("/cars/557")
+  (width, height) = each((1280, 800), (320, 568))
+  tab.resize(width, height)
+  tab.double_click("Leave out everywhere: car 2")
+  expect tab.texts(css("#usual")) == ["$12,908"] and tab.address() == "/cars/557"
+  expect tab.count(css(".struck")) == 0 and tab.count(css("section:has(table) :focus")) == 1
+  tab.click("Your comparisons")
+  expect linked_ids(tab, "#singles li") == [374]
+}
+
+test "in any order, the pressed row goes, and the focus stays at its place and in view" {
+  set_time_limit(120s)
+  tab = open_tab("/cars/49")
+  (width, height) = each((1280, 600), (320, 568))
+  if each(false, true) { tab.click("Adjusted") }
+  tab.resize(width, height)
+  var ids = linked_ids(tab, "tbody tr")
+  tab.focus(css("tr:nth-child(4) .leave-out"))
+  while not ids.is_empty() {
+    place = min(4, ids.size)
+    expect tab.is_focused(css("tr:nth-child({place}) .leave-out")) and is_focus_in_view(tab, height)
+    tab.press("enter")
+    _ = ids.remove(place - 1)
+    expect tab.count(css(".leave-out")) == ids.size
+    if not ids.is_empty() { expect linked_ids(tab, "tbody tr") == ids }
+  }
+
+  expect tab.is_focused(css("#passed-over li:first-child a")) and is_focus_in_view(tab, height)
 }
