@@ -1,6 +1,7 @@
 section { display: grid; gap: 0.4rem; padding: 0.8rem 1.1rem }
 
 dl { display: grid; grid-template-columns: 2fr 4fr }
+dl > :first-child { padding-inline-end: 1.5rem }
 dt, #basis, #untouched { letter-spacing: 0; color: var(--muted-foreground); font-size: 0.82rem; font-weight: 400 }
 dd { font-size: clamp(1.4rem, 3vw, 2rem); font-weight: 700; letter-spacing: -0.02em; line-height: 1.15 }
 
