@@ -15,6 +15,8 @@ test "the method is explained with the rules' own numbers, and can be closed" {
   tab.click("How it works")
   expect tab.has_text(css("dialog"), "7% for every year that it's older, and 3% for every 10,000")
   expect tab.has_text(css("dialog"), "up 5% for every level that its trim is lower, and down")
+  expect tab.has_text(css("dialog"), "only this car's estimate, and nothing takes its place")
+  expect tab.has_text(css("dialog"), "as though it weren't listed, so the next closest takes its")
   tab.press("escape")
   expect tab.count(css("dialog")) == 0
   tab.click("How it works")

@@ -27,7 +27,7 @@ pub view Method(on.close) {
       </li>
       <li>
         <b>"Take the average. "</b>
-        "That's the usual price. It leaves out any car that you strike out, and with fewer than "
+        "That's the usual price. It doesn't count a car that you strike out, and with fewer than "
         "{min_comparisons} left there's no verdict. Your filters never change it."
       </li>
       <li>
@@ -37,6 +37,19 @@ pub view Method(on.close) {
         "Anything closer is fair."
       </li>
     </ol>
+    <h3>"If a comparison is a poor one"</h3>
+    <ul>
+      <li>
+        <b>"Strike it out, for one car. "</b>
+        "That changes only this car's estimate, and nothing takes its place."
+      </li>
+      <li>
+        <b>"Leave it out, for every car. "</b>
+        "Press “Leave out everywhere”, or tick a seller's remark in “Your comparisons”. Every "
+        "estimate is then made as though it weren't listed, so the next closest takes its place. "
+        "It stays in the results, with its own verdict, and bringing it back keeps your strikes."
+      </li>
+    </ul>
     <p class="muted">
       "These are asking prices, and not what anyone paid. Nothing is adjusted for condition, "
       "so read the comparisons. Ages are counted from {listing_year}."
