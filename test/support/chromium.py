@@ -95,7 +95,7 @@ class Chromium:
 
     def click(self, label):
         self.evaluate(
-            "[...document.querySelectorAll('button')]"
+            "[...document.querySelectorAll('button, label')]"
             f".find(it => (it.ariaLabel ?? it.textContent) == {json.dumps(label)}).click()"
         )
 
