@@ -11,7 +11,7 @@ REACHED = """[...document.querySelectorAll('.mark.disc')].map(dot => {
   return document.elementFromPoint(box.x + box.width / 2, box.y + box.height / 2).textContent
 })"""
 
-SPILLS = """[...document.querySelectorAll(':has(table), td')]
+SPILLS = """[...document.querySelectorAll(':has(table), td, :has(.reason)')]
   .some(box => box.scrollWidth > box.clientWidth + 1)"""
 
 site = serve_site()
@@ -38,5 +38,12 @@ for text_size in [12, 16, 20, 24, 32]:
             browser.resize(narrowest, 3000)
             if browser.evaluate(SPILLS):
                 wrong.append(f"car {car}'s rows spill, with text of {text_size}")
+
+        browser.click("Leave out everywhere: car 1")
+        browser.click("Leave out everywhere")
+        browser.click("Your comparisons")
+        browser.expect_texts("#singles .reason", ["Left out singly"] * 2)
+        if browser.evaluate(SPILLS):
+            wrong.append(f"what's left out spills, with text of {text_size}")
 
 assert not wrong, "\n".join(wrong)

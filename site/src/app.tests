@@ -26,8 +26,8 @@ test "the method is explained with the rules' own numbers, and can be closed" {
 
 test "no screen scrolls sideways, from a small phone to a laptop" {
   set_time_limit(120s)
-  tab = open_tab("/")
-  for address in ["/", "/cars/1910", "/cars/459"] {
+  tab = open_without(each<List<Int>>([], [1910, 1069, 1635]), "/")
+  for address in ["/", "/cars/1910", "/cars/459", "/cars/158"] {
     tab.visit(address)
     for width in [320, 660, 840, 1160] {
       tab.resize(width, 800)
@@ -62,6 +62,7 @@ test "pressing things at random breaks nothing" {
   set_time_limit(120s)
   open_tab("/").run_random_steps(40)
   open_tab("/cars/49").run_random_steps(40)
+  open_without([1555, 638, 49], "/cars/49").run_random_steps(40)
 }
 
 test "the verdict doesn't hide a row that's reached by the keyboard" {

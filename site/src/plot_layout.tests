@@ -1,6 +1,11 @@
 import ./appraisals { appraise }
+import ./cars { Remark }
+import ./left_out { LeftOut }
 import ./made_up
 import ./samples { finch, finches }
+
+// Leaving listings out gives a car other comparisons, and so another plot.
+const ticked: List<List<Remark>> = [[], [:customized], Remark.all]
 
 // The middles of the diamond and the dots, in pixels from a plot's bottom left corner.
 fn middles(appraisal: Appraisal, across: Across, width: F64, height: F64) -> List<(F64, F64)> {
@@ -28,8 +33,9 @@ test "on no car's plot does one mark cover the middle of another" {
   set_time_limit(120s)
   market = made_up.listings()
   across = each(Across.miles, Across.year)
+  left_out = LeftOut { remarks: Set.of(ticked[each(0..ticked.size)]) }
   for car in market {
-    appraisal = appraise(car, market, [])
+    appraisal = appraise(car, market, [], left_out)
     for (width, height) in [(160.0, 256.0), (420.0, 320.0), (960.0, 384.0)] {
       expect not is_any_covered(middles(appraisal, across, width, height))
     }
@@ -40,8 +46,9 @@ test "every car's marks fall within its axes, and none is nudged far" {
   set_time_limit(120s)
   market = made_up.listings()
   (across, furthest) = each((Across.miles, 32), (Across.year, 0))
+  left_out = LeftOut { remarks: Set.of(ticked[each(0..ticked.size)]) }
   for car in market {
-    appraisal = appraise(car, market, [])
+    appraisal = appraise(car, market, [], left_out)
     layout = PlotLayout(appraisal, across)
     expect appraisal.prices().all(price => 0.0 < layout.prices.position(price) < 100.0)
     for plotted in appraisal.comparisons.map(other => other.car) + [car] {
@@ -55,8 +62,9 @@ test "every car's marks fall within its axes, and none is nudged far" {
 test "by year, every mark is under its own year's label" {
   set_time_limit(120s)
   market = made_up.listings()
+  left_out = LeftOut { remarks: Set.of(ticked[each(0..ticked.size)]) }
   for car in market {
-    appraisal = appraise(car, market, [])
+    appraisal = appraise(car, market, [], left_out)
     layout = PlotLayout(appraisal, :year)
     ticks = layout.ticks()
     for plotted in appraisal.comparisons.map(other => other.car) + [car] {
