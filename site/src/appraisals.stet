@@ -3,7 +3,7 @@ import ./cars { Car }
 import ./comparisons { Comparison, average, compare }
 import ./left_out { LeftOut }
 import ./passing_over
-import ./similarity { comparables, is_comparable }
+import ./similarity { comparables }
 import ./verdicts { Estimate }
 
 pub const min_comparisons = 5
@@ -48,6 +48,7 @@ pub fn appraise(
   claim result.car == car and result.is_left_out == left_out.has(car)
   claim result.comparisons.map(other => other.car) == comparables(car, left_out.remaining(market))
   claim every other in result.comparisons { not left_out.has(other.car) }
+  claim result.passed_over == passing_over.passed_over(car, market, left_out)
   claim every other in result.comparisons { other.is_struck == struck.has(other.car.id) }
 
   // The usual price is the mean of the adjusted prices that aren't struck out, to the nearest
@@ -68,15 +69,13 @@ pub fn appraise(
     any other in result.comparisons { not other.is_struck and other.adjusted < car.price }
   }
 
-  // The market is read only once, since this runs for every car in it.
-  similar = market.filter(other => is_comparable(car, other))
-  chosen = comparables(car, left_out.remaining(similar))
+  (chosen, passed_over) = passing_over.choose(car, market, left_out)
   compared = chosen.map(other => compare(car, other, struck.has(other.id)))
   Appraisal {
     car,
     estimate: estimate_from(car, prices_that_count(compared)),
     comparisons: compared,
-    passed_over: passing_over.passed_over(car, similar, left_out),
+    passed_over,
     is_left_out: left_out.has(car),
   }
 }

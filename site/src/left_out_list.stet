@@ -14,7 +14,9 @@ pub view LeftOutList(cars: [Car], on.brought_back: Int, on.open) {
             {car.title()}
           </a>
           <span>"{words.miles(car.miles)} · "<b class="price">{words.dollars(car.price)}</b></span>
-          for reason in words.reasons(car, market.left_out) { <small class="reason">{reason}</small> }
+          for reason in words.reasons(car, market.left_out) {
+            <small class="reason">{reason}</small>
+          }
         </div>
         if market.left_out.singles.has(car.id) {
           <button

@@ -1,17 +1,25 @@
 // What a buyer can count on when they strike out or restore a comparison. Nothing calls these
-// functions. Each acts out a press, and is proved to return true for any market and strikes.
+// functions. Each acts out a press, and is proved to return true for any market and strikes,
+// whatever is left out.
 import ./appraisals { Appraisal, appraise }
 import ./cars { Car }
 import ./comparisons { Comparison }
+import ./left_out { LeftOut }
 import ./strikes { Strikes }
 
-pub fn gives_what_was_foretold(car: Car, market: [Car], take strikes: Strikes, at: Int) -> Bool {
+pub fn gives_what_was_foretold(
+  car: Car,
+  market: [Car],
+  left_out: LeftOut,
+  take strikes: Strikes,
+  at: Int,
+) -> Bool {
   claim result
 
-  before = appraise(car, market, strikes.for_car(car.id))
+  before = appraise(car, market, strikes.for_car(car.id), left_out)
   pressed = before.comparisons.get(at) else return true
   strikes.toggle(car, pressed)
-  after = appraise(car, market, strikes.for_car(car.id))
+  after = appraise(car, market, strikes.for_car(car.id), left_out)
   proof same_totals(
     before,
     after,
@@ -22,13 +30,18 @@ pub fn gives_what_was_foretold(car: Car, market: [Car], take strikes: Strikes, a
 }
 
 // The price "before you struck out" is the one with no strikes, and Restore all brings it back.
-pub fn restores_the_first_estimate(car: Car, market: [Car], take strikes: Strikes) -> Bool {
+pub fn restores_the_first_estimate(
+  car: Car,
+  market: [Car],
+  left_out: LeftOut,
+  take strikes: Strikes,
+) -> Bool {
   claim result
 
-  first = appraise(car, market, [])
-  struck = appraise(car, market, strikes.for_car(car.id))
+  first = appraise(car, market, [], left_out)
+  struck = appraise(car, market, strikes.for_car(car.id), left_out)
   strikes.restore_all(car.id)
-  restored = appraise(car, market, strikes.for_car(car.id))
+  restored = appraise(car, market, strikes.for_car(car.id), left_out)
   proof same_totals(struck, first, _ => true, other => not other.is_struck)
   proof same_totals(restored, first, other => not other.is_struck, other => not other.is_struck)
   struck.before_strikes() == first.estimate and restored.estimate == first.estimate
@@ -39,14 +52,15 @@ pub fn leaves_other_cars_alone(
   pressed: Comparison,
   bystander: Car,
   market: [Car],
+  left_out: LeftOut,
   take strikes: Strikes,
 ) -> Bool {
   require bystander.id != car.id
   claim result
 
-  before = appraise(bystander, market, strikes.for_car(bystander.id))
+  before = appraise(bystander, market, strikes.for_car(bystander.id), left_out)
   strikes.toggle(car, pressed)
-  after = appraise(bystander, market, strikes.for_car(bystander.id))
+  after = appraise(bystander, market, strikes.for_car(bystander.id), left_out)
   proof same_totals(before, after, other => not other.is_struck, other => not other.is_struck)
   after.estimate == before.estimate
 }

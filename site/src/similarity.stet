@@ -65,6 +65,12 @@ pub fn comparables(car: Car, market: [Car]) -> List<Car> {
 
 // Returns every car that's comparable, however many there are.
 pub fn closest_first(car: Car, market: [Car]) -> List<Car> {
+  claim is_permutation(result, market.filter(other => is_comparable(car, other)))
+  claim if market.all_distinct(other => other.id) { result.all_distinct(other => other.id) }
+  claim every j in 0..result.size {
+    every i in 0..j { is_preferred(car, result[i], result[j], market) }
+  }
+
   var similar = market.filter(other => is_comparable(car, other))
   similar.sort_by(other => distance(car, other))
   similar
@@ -73,4 +79,24 @@ pub fn closest_first(car: Car, market: [Car]) -> List<Car> {
 spec fn is_preferred(car: Car, first: Car, second: Car, market: [Car]) -> Bool {
   distance(car, first) < distance(car, second)
     or (distance(car, first) == distance(car, second) and appears_before(market, first, second))
+}
+
+// Taking listings out of the market leaves the rest in the same order of likeness.
+pub proof fn filtering_keeps_the_ranking(car: Car, market: [Car], keep: fn(Car) -> Bool) {
+  require market.all_distinct(other => other.id)
+  claim closest_first(car, market.filter(keep)) == closest_first(car, market).filter(keep)
+
+  ranked = closest_first(car, market)
+  (a, b) = (closest_first(car, market.filter(keep)), ranked.filter(keep))
+  prove every j in 0..a.size {
+    every i in 0..j { is_preferred(car, a[i], a[j], market) }
+  }
+
+  prove every j in 0..b.size {
+    every i in 0..j { is_preferred(car, b[i], b[j], market) }
+  }
+
+  prove every other in a { b.has(other) }
+  prove every other in b { a.has(other) }
+  same_members_sorted(a, b, (first, second) => is_preferred(car, first, second, market))
 }

@@ -78,7 +78,10 @@ pub fn reasons(car: Car, left_out: LeftOut) -> List<Text> {
   claim result.is_empty() == not left_out.has(car)
 
   var found = List<Text>()
-  if left_out.ticked_remark(car) is some(remark) { found.push("Left out by remark: {remark.label}") }
+  if left_out.ticked_remark(car) is some(remark) {
+    found.push("Left out by remark: {remark.label}")
+  }
+
   if left_out.singles.has(car.id) { found.push("Left out singly") }
   found
 }
