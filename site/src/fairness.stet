@@ -50,7 +50,6 @@ pub proof fn as_though_never_listed(car: Car, market: [Car], struck: [Int], left
 
   rest = left_out.remaining(market)
   prove LeftOut {}.remaining(rest) == rest
-  prove comparables(car, LeftOut {}.remaining(rest)) == comparables(car, rest)
 }
 
 pub proof fn nothing_left_out_changes_nothing(car: Car, market: [Car], struck: [Int]) {
