@@ -1,6 +1,7 @@
 // The frame around every screen.
 import icons { Icon }
 import ./car_screen
+import ./double_clicks
 import ./method { Method }
 import ./search_screen
 import ./your_comparisons { YourComparisons }
@@ -20,8 +21,10 @@ pub view Layout(children: view()) {
   </header>
   if @is_choosing { <YourComparisons on.close={@is_choosing = false}/> }
   if @is_explaining { <Method on.close={@is_explaining = false}/> }
-  <main class="page">children()</main>
-  <footer class="page">"Every car, make and price here is made up. Nothing is for sale."</footer>
+  <div on.mousedown={double_clicks.keep_focus(event)}>
+    <main class="page">children()</main>
+    <footer class="page">"Every car, make and price here is made up. Nothing is for sale."</footer>
+  </div>
 }
 
 view UnknownAddress() at else in Layout { <NotFound/> }

@@ -15,7 +15,7 @@ section :global(:is(td, th):first-child) { text-align: start }
 .toggle { width: 5.6rem }
 
 /* This is about the listing, so it's under the listing's name, and far from "Strike out". */
-.leave-out { min-height: 1.5rem; color: var(--muted-foreground); font-size: 0.75rem; text-decoration: underline dotted; user-select: none }
+.leave-out { min-height: 1.5rem; color: var(--muted-foreground); font-size: 0.75rem; text-decoration: underline dotted }
 .leave-out:hover { color: var(--foreground) }
 
 .struck a, :global(tr:has(.struck)) .sum { color: var(--muted-foreground); text-decoration: line-through }

@@ -55,7 +55,7 @@ test "a double click leaves out one car, and presses nothing of the next" {
   tab.resize(width, height)
   tab.double_click("Leave out everywhere: car 2")
   expect tab.texts(css("#usual")) == ["$12,908"] and tab.address() == "/cars/557"
-  expect tab.count(css(".struck")) == 0 and tab.count(css("section:has(table) :focus")) == 1
+  expect tab.count(css(".struck")) == 0 and tab.is_focused("Leave out everywhere: car 2")
   tab.click("Your comparisons")
   expect linked_ids(tab, "#singles li") == [374]
 }

@@ -102,8 +102,9 @@ test "a double click brings back one listing, and presses nothing that moves und
   tab = open_without([374, 1057], "/cars/557")
   tab.resize(each(320, 1280), 700)
   tab.double_click(css("{rows}:first-child button"))
-  expect linked_ids(tab, rows) == [1057]
+  expect linked_ids(tab, rows) == [1057] and tab.is_focused(css("{rows} button"))
   wait(1s)
   tab.double_click(css("{rows}:first-child button"))
   expect prices(tab) == ["$13,213"] and tab.address() == "/cars/557"
+  expect tab.is_focused(css("tr:last-child a"))
 }
