@@ -20,7 +20,11 @@ pub fn LeftOut.ticked_remark(self, car: Car) -> Remark? {
 }
 
 // The market as it would be if the left-out listings didn't exist.
-pub fn LeftOut.remaining(self, market: [Car]) -> List<Car> { market.filter(car => not @has(car)) }
+pub fn LeftOut.remaining(self, market: [Car]) -> List<Car> {
+  claim every car in market { result.has(car) == not @has(car) }
+
+  market.filter(car => not @has(car))
+}
 
 pub fn LeftOut.set_remark(edit self, remark: Remark, is_left_out: Bool) {
   claim @remarks.has(remark) == is_left_out

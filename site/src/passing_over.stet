@@ -24,6 +24,9 @@ pub fn choose(car: Car, market: [Car], left_out: LeftOut) -> (List<Car>, List<Ca
 
 // Returns the listings that are passed over for this car, closest first.
 pub fn passed_over(car: Car, market: [Car], left_out: LeftOut) -> List<Car> {
+  spec ranked = closest_first(car, market)
+  claim any end in 0..=ranked.size { result == ranked[..end].filter(other => left_out.has(other)) }
+
   first_left_out(closest_first(car, market), left_out)
 }
 
