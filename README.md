@@ -64,6 +64,7 @@ cost more"). An equal price is on neither side. The warning changes no verdict a
   the other, and "Bring all back" clears both. Nothing is left out at first.
 - These choices are kept in the browser, as strikes are, and tabs share them. They aren't in the
   address, and the filters' Reset leaves them.
+- "Your comparisons" lists the cars left out singly in the order that they were.
 - A left-out listing stays in the results with its own verdict, and says "Left out of comparisons".
   Its screen says why. One that's left out by its remark can still be left out singly there.
 - A listing is *passed over* for a car if it's left out, and would be among that car's comparisons
@@ -76,7 +77,7 @@ cost more"). An equal price is on neither side. The warning changes no verdict a
 - "Restore all" clears that car's hidden strikes too, and brings no listing back. It's disabled while
   no row is struck, since a hidden strike isn't shown.
 - When a press removes its own row, the focus goes to the row that's now in its place, or else to the
-  nearest one. A double click acts once.
+  nearest one. A double click acts once, and leaves the focus there.
 
 ## The filters and the charts
 
@@ -93,7 +94,7 @@ cost more"). An equal price is on neither side. The warning changes no verdict a
 
 ## The rules, and what's proved
 
-These are proved for any listings, strikes and filters, for calls that return.
+These are proved for any listings, strikes and filters, whatever is left out, for calls that return.
 
 | Rule | Claims in site/src |
 |-|-|
@@ -103,6 +104,9 @@ These are proved for any listings, strikes and filters, for calls that return.
 | Filtering and sorting never alter an estimate. That the screens appraise against the whole market is only tested. | search.stet |
 | Adding a car's own listing to the market doesn't change its estimate. Nor does adding a wreck for a sound car, or a sound car for a wreck. | fairness.stet |
 | The comparisons are just those of step 1, closest first, and a tie goes to the earlier listing. | similarity.stet |
+| A left-out listing is among no car's comparisons, and every estimate is what it would be if that listing didn't exist. With nothing left out, the comparisons are chosen from the whole market. | appraisals.stet, fairness.stet |
+| A listing is left out just while its remark is ticked or it's left out singly. Changing one remark or one listing leaves the other choices alone. "Bring all back" is only tested. | left_out.stet |
+| The listings passed over are just the left-out ones that would be comparisons were each alone brought back, closest first. With none passed over, a car's comparisons are those it has with nothing left out. Both need the listings' ids to differ. | passing_over.stet, appraisals.stet |
 | No listing counts twice among a car's comparisons, so long as the listings' ids differ. The page's 2,000 do. | similarity.stet, made_up.stet |
 | Each price is adjusted to the car that's being appraised, at the rates and with the rounding of step 2. It's the asking price plus the three adjustments. | comparisons.stet, appraisals.stet |
 | An adjustment never goes the wrong way, and the three together move a price by at most 40%. | comparisons.stet |
@@ -114,8 +118,9 @@ These are proved for any listings, strikes and filters, for calls that return.
 | The models on offer are just the chosen bodies' and the chosen model, or all of them with no body chosen. | search.stet |
 | The results are in order, and ties keep the listings' order. By gap, those with no verdict come last, and shares are compared to a millionth. | search.stet |
 | Striking out or restoring a comparison leaves the other strikes alone, and every other car's estimate. | strikes.stet, presses.stet |
-| A press gives the price that was foretold for it, or no verdict if that was foretold. This supposes that no other tab changes the strikes in between. Which car is foretold is only tested. | presses.stet, words.stet |
-| The price "before you struck out" is the one with no strikes, and Restore all brings it back. | presses.stet, words.stet |
+| A comparison is struck just when its own car was struck out, whatever its row, and a strike on any other car doesn't count. That leaving out and bringing back don't touch the saved strikes is only tested. | appraisals.stet |
+| A press gives the price that was foretold for it, or no verdict if that was foretold. This supposes that no other tab changes the strikes or what's left out in between. Which car is foretold is only tested. | presses.stet, words.stet |
+| The price "before you struck out" is the one with no strikes and the same listings left out, and Restore all brings it back. | presses.stet, words.stet |
 | The check for a close call warns just when one more strike could change the verdict or take it away. Its wording, and that it's listed, are only tested. | cautions.stet |
 | By mileage, nudging leaves any two marks at least 16 pixels apart, across or up. Placing cars on whole pixels for it, how far they move, and that this clears a dot are only tested. | crowding.stet |
 
@@ -128,10 +133,15 @@ draws or saves, which car a control passes to the rules, or how `dollars` writes
   worked out separately from the raw listings. They also try reloads, two tabs, full or unreadable
   storage, edited addresses, narrow screens and random presses.
 - All 2,000 estimates, and those of generated markets, are compared with a plain version of the
-  method in fairness.tests.
+  method in fairness.tests. With listings left out, so are three models' estimates and listings
+  passed over, and those of generated markets.
+- The counts in "you left out N", the price "With nothing left out or struck out" and the reasons'
+  wording are read back. So is where the focus goes when a row is removed, and that a double click
+  acts once, on a laptop and at 320 pixels.
 - Plots of six and of twelve comparisons are read back, and each dot of a crowded one is pressed, on
   a laptop and on a phone 320 pixels wide. plot_layout.tests checks all 2,000 layouts, by mileage
-  and by year. Dots may overlap, but none covers another's middle or is nudged over 32 pixels.
+  and by year, with nothing left out, with Customized and with all six remarks. Dots may overlap,
+  but in those none covers another's middle or is nudged over 32 pixels.
   Those are pixels at the usual size of text, and test/text_size.py tries four other sizes.
 - A chart's labels are measured in Chromium, for a sample of cars, searches and widths. A row's five
   sums are measured at seven widths, from 320 pixels up.
@@ -146,16 +156,17 @@ checked as the page runs.
 
 In site/src, the rules are in the files above, which have no vars or views. made_up.stet makes the
 listings from a fixed seed. A change there changes the tests' figures, and which cars people's saved
-strikes name. market.stet has the shared state, and app.stet frames the two screens,
-search_screen.stet and car_screen.stet. A view's styles and tests are beside it.
+strikes and left-out listings name. market.stet has the shared state, and app.stet frames the two
+screens, search_screen.stet and car_screen.stet. A view's styles and tests are beside it.
 
-The page uses Stet's look, icons, dialog, data table and pagination. It leaves these parts:
+The page uses Stet's look, icons, dialog and sheet, data table and pagination. It leaves these parts:
 
 - **range_slider**, since each filter is only a ceiling, and needs one thumb.
 - **combobox**, since 15 models fit in a plain select.
 - **tooltips** and **zoomable** on the charts. The overview's dots are paths, with no element to hang
   a tooltip on, and the filters already rescale it.
 - **tabs** for the plot's axis, which rearranges one picture, so it's the look's segmented control.
-- **toasts**, since a strike is undone by the button that made it.
+- **toasts**, since a strike is undone by the button that made it, and a comparison that's left out
+  is listed under the table, with "Bring back".
 - **data_table** for the results, which are picture cards in a proved order. The comparisons do use
   it, but with our own layout on a phone, where its cards were too tall.
