@@ -40,6 +40,11 @@ pub proof fn left_out_has_no_influence(
   require with_it == before + [gone] + after and without_it == before + after
   claim appraise(car, with_it, struck, left_out).estimate
     == appraise(car, without_it, struck, left_out).estimate
+
+  // The estimate depends only on the listings that remain, and those are the same.
+  prove left_out.remaining(with_it) == left_out.remaining(without_it)
+  prove comparables(car, left_out.remaining(with_it))
+    == comparables(car, left_out.remaining(without_it))
 }
 
 // Leaving out does nothing else: the estimate is the one that the other listings give by
