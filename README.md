@@ -14,6 +14,8 @@ only in Chromium.
   kept in your browser, count in the ranking, and change only that one car's estimate.
 - **Leave out** listings that shouldn't count for any car, by their seller's remark in "Your
   comparisons", or singly with "Leave out everywhere". The next closest cars take their places.
+- **Look further** for a car with too few comparisons, to get a rougher estimate from listings up to
+  4 years and 60,000 miles apart.
 
 ```sh
 stet run --watch     # serves the page
@@ -79,6 +81,26 @@ cost more"). An equal price is on neither side. The warning changes no verdict a
 - When a press removes its own row, the focus goes to the row that's now in its place, or else to the
   nearest one. A double click acts once, and leaves the focus there.
 
+## Looking further
+
+- A car with fewer than 5 comparisons within the usual limits, counting struck ones, has a "Look
+  further" button above its table. That fills the table up to 8 rows with the closest other listings
+  of the same model, within 4 years and 60,000 miles, inclusive. They follow the usual rows, closest
+  first, with closeness and ties as in step 1. If there are none, it says "Nothing further was found."
+- **Only the years and the miles are widened.** The ticket says that any listing of the model will
+  do, but the brief says that cars with serious damage are compared only with each other, and that
+  still holds. Nor is a car its own comparison, and a listing that's left out stays out.
+- Each new row is marked "Further away", and is adjusted, plotted, averaged, struck out and left out
+  like any other. Its price may move by up to 56%. A verdict still needs 5, and counts in the ranking.
+- With any such row, a verdict comes with "This is a rough estimate, since you looked further."
+- "Stop looking further" removes those rows. Their strikes are hidden, and return with them, unless
+  "Restore all" has cleared them meanwhile. A double click acts once, and the button keeps the focus.
+- The choice is that one car's. It's kept in the browser as strikes are, and only that button clears
+  it. While the car has 5 comparisons within the usual limits, the choice does nothing and there's no
+  button. So leaving listings out can bring the button, and bringing them back can take it away.
+- While a buyer looks further, a left-out listing that would be a "Further away" row is passed over
+  too. The price "With nothing left out or struck out" keeps the choice to look further.
+
 ## The filters and the charts
 
 - The budget goes to $60,000 in steps of $1,000, and then to Any.
@@ -86,8 +108,8 @@ cost more"). An equal price is on neither side. The warning changes no verdict a
 - With bodies chosen, the Model list offers Any and their models alone. A model that's already
   chosen stays chosen and listed, so that the buyer sees why nothing is found.
 - "Furthest below usual", "Cheapest" and the chart's callout add "you struck out N" for a car with
-  strikes, and then "you left out N" for one with listings passed over. So does a card that has a
-  verdict.
+  strikes, then "you left out N" for one with listings passed over, and last "you looked further"
+  for one with a "Further away" row. So does a card that has a verdict.
 - A plot's dots may partly overlap, and a wide screen gets a phone's nudges.
 - The labels across a chart never touch. Where there's no room, a year with few cars loses its
   label, and so does every second price or mileage. Each year that's shown is under its own cars.
