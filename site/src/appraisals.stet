@@ -3,10 +3,8 @@ import ./cars { Car }
 import ./comparisons { Comparison, average, compare }
 import ./left_out { LeftOut }
 import ./passing_over
-import ./similarity { comparables }
+import ./similarity { comparables, is_comparable, min_comparisons }
 import ./verdicts { Estimate }
-
-pub const min_comparisons = 5
 
 // Only this file can make an Appraisal, so these claims hold for each one that the page shows.
 pub type Appraisal {
@@ -22,6 +20,8 @@ pub type Appraisal {
   claim every other in @comparisons {
     (other.car.damage is :structural | :flood) == (@car.damage is :structural | :flood)
   }
+  // A comparison is marked as further away just when it's outside the usual limits.
+  claim every other in @comparisons { other.is_further == not is_comparable(@car, other.car) }
   // Each price is adjusted to this car's year, mileage and trim.
   claim every other in @comparisons { other.is_adjusted_to(@car) }
   // There's no verdict with too few comparisons, and there's always one with enough.
@@ -44,11 +44,13 @@ pub fn appraise(
   market: [Car],
   struck: [Int],
   left_out: LeftOut = LeftOut {},
+  looks_further: Bool = false,
 ) -> Appraisal {
   claim result.car == car and result.is_left_out == left_out.has(car)
-  claim result.comparisons.map(other => other.car) == comparables(car, left_out.remaining(market))
+  claim result.comparisons.map(other => other.car)
+    == comparables(car, left_out.remaining(market), looks_further)
   claim every other in result.comparisons { not left_out.has(other.car) }
-  claim result.passed_over == passing_over.passed_over(car, market, left_out)
+  claim result.passed_over == passing_over.passed_over(car, market, left_out, looks_further)
   claim every other in result.comparisons { other.is_struck == struck.has(other.car.id) }
 
   // The usual price is the mean of the adjusted prices that aren't struck out, to the nearest
@@ -69,7 +71,7 @@ pub fn appraise(
     any other in result.comparisons { not other.is_struck and other.adjusted < car.price }
   }
 
-  (chosen, passed_over) = passing_over.choose(car, market, left_out)
+  (chosen, passed_over) = passing_over.choose(car, market, left_out, looks_further)
   compared = chosen.map(other => compare(car, other, struck.has(other.id)))
   Appraisal {
     car,

@@ -19,6 +19,7 @@ pub type Comparison {
   pub readonly for_trim: Int,
   pub readonly adjusted: AdjustedPrice,
   pub readonly is_struck: Bool,
+  pub readonly is_further: Bool,
 }
 
 // True if the price was moved by 7% for each year, 3% for each 10,000 miles and 5% for each level
@@ -46,9 +47,10 @@ spec fn drops_cents(dollars: Int, exact: Int, per_dollar: Int) -> Bool {
 }
 
 pub fn compare(car: Car, other: Car, is_struck: Bool) -> Comparison {
-  require is_comparable(car, other)
+  require is_comparable(car, other) or is_comparable(car, other, :further)
 
   claim result.car == other and result.is_struck == is_struck
+  claim result.is_further == not is_comparable(car, other)
   claim result.is_adjusted_to(car)
   claim result.adjusted == other.price + result.for_year + result.for_miles + result.for_trim
 
@@ -62,15 +64,22 @@ pub fn compare(car: Car, other: Car, is_struck: Bool) -> Comparison {
   claim (result.for_trim > 0) == (level(other.trim) < level(car.trim))
   claim (result.for_trim < 0) == (level(other.trim) > level(car.trim))
 
-  // No price is moved by more than 40%, nor by more than 30% for its year and mileage.
-  claim other.price * 60 <= result.adjusted * 100 <= other.price * 140
-  claim (result.for_year + result.for_miles).abs() * 100 <= other.price * 30
+  // No price is moved by more than 40%, nor by more than 30% for its year and mileage. For one
+  // that's further away, those are 56% and 46%.
+  spec moved = (result.adjusted - other.price).abs()
+  spec for_wear = (result.for_year + result.for_miles).abs()
+  claim if result.is_further {
+    moved * 100 <= other.price * 56 and for_wear * 100 <= other.price * 46
+  } else {
+    moved * 100 <= other.price * 40 and for_wear * 100 <= other.price * 30
+  }
 
   for_year = other.price * (car.year - other.year) * percent_per_year / 100
   for_miles = other.price * (other.miles - car.miles) * percent_per_10k_miles / (100 * 10_000)
   for_trim = other.price * (Int(car.trim) - Int(other.trim)) * percent_per_trim_level / 100
   adjusted = other.price + for_year + for_miles + for_trim
-  Comparison { car: other, for_year, for_miles, for_trim, adjusted, is_struck }
+  is_further = is_comparable(car, other, :further)
+  Comparison { car: other, for_year, for_miles, for_trim, adjusted, is_struck, is_further }
 }
 
 // The mean, to the nearest dollar. Half a dollar goes up.

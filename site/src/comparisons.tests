@@ -34,6 +34,13 @@ test "the three adjustments are all shares of the asking price, and can add up t
   expect compare(plain, fancy, false).adjusted == 6000
 }
 
+test "a car that's further away is adjusted at the same rates, by up to 56%" {
+  plain = Car { ..finch(1, year: 2016, miles: 120_000), trim: :base }
+  fancy = Car { ..finch(2), trim: :premium }
+  expect compare(fancy, plain, false).adjusted == 15_600
+  expect compare(plain, fancy, false).adjusted == 4400
+}
+
 test "an average is rounded to the nearest dollar" {
   expect [average([1, 1, 2]), average([1, 2]), average([1, 2, 2])] == [1, 2, 2]
 }

@@ -1,9 +1,8 @@
 // Explains how a verdict is reached, with the same constants that the rules use.
 import widgets/dialog
-import ./appraisals { min_comparisons }
 import ./cars { listing_year }
 import ./comparisons { percent_per_10k_miles, percent_per_trim_level, percent_per_year }
-import ./similarity { max_comparables, max_miles_apart, max_years_apart }
+import ./similarity { max_comparables, max_miles_apart, max_years_apart, min_comparisons }
 import ./verdicts { large_percent, notable_percent }
 import ./words
 

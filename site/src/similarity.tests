@@ -1,8 +1,8 @@
 import ./cars { Trim }
 import ./samples { finch }
 
-fn ids_like(car: Car, market: [Car]) -> List<Int> {
-  comparables(car, market).map(other => other.id)
+fn ids_like(car: Car, market: [Car], looks_further: Bool = false) -> List<Int> {
+  comparables(car, market, looks_further).map(other => other.id)
 }
 
 test "a car is compared with its twin, but not with itself" {
@@ -69,4 +69,37 @@ test "trim plays no part in which cars are chosen, or in their order" (
 
   one_trim = market.map(car => Car { ..car, trim: :comfort })
   expect ids_like(Car { ..finch(1), trim }, market) == ids_like(finch(1), one_trim)
+}
+
+test "looking further, four years and 60,000 miles apart are the limits, both ways" {
+  years = [finch(2, year: 2015), finch(3, year: 2016), finch(4, year: 2024), finch(5, year: 2025)]
+  expect ids_like(finch(1), years, looks_further: true) == [3, 4]
+  miles = [
+    finch(2, miles: 9999),
+    finch(3, miles: 10_000),
+    finch(4, year: 2024, miles: 130_000),
+    finch(5, miles: 130_001),
+  ]
+  expect ids_like(finch(1, miles: 70_000), miles, looks_further: true) == [3, 4]
+}
+
+test "further cars fill the table up to eight, and follow the usual ones even if they're closer" {
+  further = List.filled_by(10, i => finch(20 + i, miles: 95_000 - 1000 * (i / 2)))
+  near = List.filled_by(5, i => finch(2 + i, year: 2017, miles: 90_000))
+  expect ids_like(finch(1), further, looks_further: true) == [28, 29, 26, 27, 24, 25, 22, 23]
+  expect ids_like(finch(1), further + near[..4], looks_further: true)
+    == [2, 3, 4, 5, 28, 29, 26, 27]
+  expect ids_like(finch(1), further + near, looks_further: true) == [2, 3, 4, 5, 6]
+}
+
+test "looking further takes no other model, not the car itself, and no wreck for a sound car" {
+  far = finch(2, year: 2016)
+  market = [
+    far,
+    Car { ..far, id: 1 },
+    Car { ..far, id: 3, model: :pip },
+    Car { ..far, id: 4, damage: :flood },
+  ]
+  expect ids_like(finch(1), market, looks_further: true) == [2]
+  expect ids_like(Car { ..finch(1), damage: :structural }, market, looks_further: true) == [4]
 }

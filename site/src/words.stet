@@ -1,7 +1,8 @@
 // How figures and verdicts are put into words.
-import ./appraisals { Appraisal, min_comparisons }
+import ./appraisals { Appraisal }
 import ./cars { Car }
 import ./left_out { LeftOut }
+import ./similarity { min_comparisons }
 import ./verdicts { Estimate }
 
 pub fn dollars(amount: Int) -> Text { "${amount.with_commas()}" }
