@@ -120,3 +120,10 @@ pub fn Appraisal.if_toggled(self, id: Int) -> Estimate? {
 }
 
 pub fn Appraisal.struck_count(self) -> Int { @comparisons.count(other => other.is_struck) }
+
+// Struck comparisons count here, and those that are further away don't.
+pub fn Appraisal.can_look_further(self) -> Bool {
+  @comparisons.count(other => not other.is_further) < min_comparisons
+}
+
+pub fn Appraisal.has_further_rows(self) -> Bool { @comparisons.any(other => other.is_further) }

@@ -11,6 +11,8 @@ section :global(:is(td, th):first-child) { text-align: start }
 .notes { display: flex; flex-wrap: wrap; align-items: center; gap: 0.15rem 0.3rem }
 .notes small, .for-year, .for-miles, .for-trim { color: var(--muted-foreground); font-weight: 400 }
 
+.further { font-size: 0.75rem }
+
 :global(tr.pointed) .index { box-shadow: 0 0 0 3px var(--highlight) }
 .toggle { width: 5.6rem }
 

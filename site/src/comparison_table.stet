@@ -7,9 +7,12 @@ import ./appraisals { Appraisal }
 import ./badges { Notes }
 import ./cars { Car }
 import ./comparisons { Comparison }
+import ./further_choice { FurtherChoice }
 import ./market
 import ./pointing
-import ./similarity { max_miles_apart, max_years_apart }
+import ./similarity {
+  further_miles_apart, further_table_size, further_years_apart, max_miles_apart, max_years_apart,
+}
 import ./words
 
 // What the table sorts by. Comparisons are numbered from 1, closest first.
@@ -77,11 +80,12 @@ pub view ComparisonTable(appraisal: Appraisal, edit pointed: Int?) {
       >
         <Icon name={icons.rotate_ccw}/>"Restore all"
       </button>
-      <p id="scope">{scope(appraisal.car)}</p>
+      <p id="scope">{scope(appraisal)}</p>
       <p>
         "Striking out changes only this estimate. Leaving out applies to every car's, and brings "
         "in the next closest."
       </p>
+      <FurtherChoice appraisal={appraisal}/>
     </header>
     <data_table.Table table={@table} label="Comparisons" cards={false} empty={why_empty(appraisal)}>
       view row(index, row) {
@@ -101,6 +105,7 @@ pub view ComparisonTable(appraisal: Appraisal, edit pointed: Int?) {
               "number" => <CarCell
                 number={shown.number}
                 car={other.car}
+                is_further={other.is_further}
                 class.struck={other.is_struck}
                 on.leave_out={leave_out(other.car, index)}
               />
@@ -120,10 +125,14 @@ pub view ComparisonTable(appraisal: Appraisal, edit pointed: Int?) {
   </section>
 }
 
-fn scope(car: Car) -> Text {
+fn scope(appraisal: Appraisal) -> Text {
+  car = appraisal.car
   damage = if car.damage.is_serious { "that also have" } else { "without" }
+  further = "Looking further fills the table up to {further_table_size} rows, within "
+    + "{words.years(further_years_apart)} and {words.miles(further_miles_apart)}. "
   "The closest {car.model.label} listings {damage} serious damage, within "
     + "{words.years(max_years_apart)} and {words.miles(max_miles_apart)}. "
+    + (if appraisal.can_look_further() { further } else { "" })
     + "Each price is adjusted to a {car.year} with {words.miles(car.miles)} and {car.trim.label} trim."
 }
 
@@ -147,12 +156,16 @@ view StrikeButton(number: Int, car: Car, other: Comparison) {
   </button>
 }
 
-view CarCell(number: Int, car: Car, on.leave_out, ...div) {
+view CarCell(number: Int, car: Car, is_further: Bool, on.leave_out, ...div) {
   <div class="other" ...>
     <span class="index">{number}</span>
     <div>
       <a href={router.with_current_query("/cars/{car.id}")}>{words.year_and_miles(car)}</a>
-      <div class="notes"><small>{car.trim.label}</small><Notes car={car}/></div>
+      <div class="notes">
+        <small>{car.trim.label}</small>
+        if is_further { <span class="badge warning further">"Further away"</span> }
+        <Notes car={car}/>
+      </div>
       <button
         class="leave-out link"
         aria-label="Leave out everywhere: car {number}"

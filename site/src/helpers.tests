@@ -47,6 +47,13 @@ pub fn open_without(singles: [Int], address: Str) -> BrowserTab {
   tab
 }
 
+// Opens a car's screen, and looks further.
+pub fn open_further(id: Int) -> BrowserTab {
+  tab = open_tab("/cars/{id}")
+  tab.click("Look further")
+  tab
+}
+
 // Returns the cars that a list's or a table's rows link to.
 pub fn linked_ids(tab: BrowserTab, rows: Str) -> List<Int> {
   List.filled_by(tab.count(css(rows)), i => {

@@ -4,6 +4,7 @@ import ./appraisals { Appraisal, appraise }
 import ./cars { Car, Remark }
 import ./comparisons { Comparison }
 import ./left_out { LeftOut }
+import ./looked_further { LookedFurther }
 import ./made_up
 import ./search
 import ./strikes { Strikes }
@@ -14,19 +15,21 @@ import ./verdicts { Estimate }
 live first_release_strikes = storage.slot("strikes", Strikes {})
 live saved_strikes = storage.slot("strikes", @first_release_strikes.value, area: :unsent)
 
-// This has a slot of its own, so that no change to it can touch a strike.
+// These have slots of their own, so that no change to them can touch a strike.
 live saved_left_out = storage.slot("left-out", LeftOut {}, area: :unsent)
+live saved_looked_further = storage.slot("looked-further", LookedFurther {}, area: :unsent)
 
 pub live listings = made_up.listings()
 pub live left_out = @saved_left_out.value
-pub live appraised = search.appraise_all(@listings, @saved_strikes.value, @left_out)
+pub live looked_further = @saved_looked_further.value
+pub live appraised = search.appraise_all(@listings, @saved_strikes.value, @left_out, @looked_further)
 
 pub fn appraisal_of(car: Car) -> Appraisal {
-  appraise(car, @listings, @saved_strikes.value.for_car(car.id), @left_out)
+  appraise(car, @listings, @saved_strikes.value.for_car(car.id), @left_out, @looked_further.has(car.id))
 }
 
 // The car's estimate with nothing left out or struck out.
-pub fn untouched_estimate(car: Car) -> Estimate? { appraise(car, @listings, []).estimate }
+pub fn untouched_estimate(car: Car) -> Estimate? { appraise(car, @listings, [], looks_further: @looked_further.has(car.id)).estimate }
 
 pub fn toggle(car: Car, other: Comparison) { @saved_strikes.change(it => it.toggle(car, other)) }
 
@@ -41,3 +44,7 @@ pub fn set_single(car: Car, is_left_out: Bool) {
 }
 
 pub fn bring_all_back() { @saved_left_out.set(LeftOut {}) }
+
+pub fn set_looks_further(car: Car, looks_further: Bool) {
+  @saved_looked_further.change(it => it.set(car.id, looks_further))
+}

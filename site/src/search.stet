@@ -3,6 +3,7 @@
 import ./appraisals { Appraisal, appraise }
 import ./cars { Car }
 import ./left_out { LeftOut }
+import ./looked_further { LookedFurther }
 import ./models { Body, Model }
 import ./strikes { Strikes }
 
@@ -71,11 +72,16 @@ fn is_within(amount: Int, limit: Limit?) -> Bool {
   amount <= most
 }
 
-pub fn appraise_all(market: [Car], strikes: Strikes, left_out: LeftOut) -> List<Appraisal> {
+pub fn appraise_all(
+  market: [Car],
+  strikes: Strikes,
+  left_out: LeftOut,
+  further: LookedFurther,
+) -> List<Appraisal> {
   // Every listing is kept, and in its place.
   claim result.map(found => found.car) == market
 
-  market.map(car => appraise(car, market, strikes.for_car(car.id), left_out))
+  market.map(car => appraise(car, market, strikes.for_car(car.id), left_out, further.has(car.id)))
 }
 
 pub fn find(appraised: [Appraisal], filters: Filters, order: Order) -> List<Appraisal> {
@@ -123,11 +129,18 @@ pub proof fn filters_never_alter_an_estimate(
   market: [Car],
   strikes: Strikes,
   left_out: LeftOut,
+  further: LookedFurther,
   filters: Filters,
   order: Order,
 ) {
-  claim every found in find(appraise_all(market, strikes, left_out), filters, order) {
-    found == appraise(found.car, market, strikes.for_car(found.car.id), left_out)
+  claim every found in find(appraise_all(market, strikes, left_out, further), filters, order) {
+    found == appraise(
+      found.car,
+      market,
+      strikes.for_car(found.car.id),
+      left_out,
+      further.has(found.car.id),
+    )
   }
 }
 
@@ -136,15 +149,16 @@ pub proof fn every_allowed_listing_is_found_once(
   market: [Car],
   strikes: Strikes,
   left_out: LeftOut,
+  further: LookedFurther,
   filters: Filters,
   order: Order,
 ) {
   claim is_permutation(
-    find(appraise_all(market, strikes, left_out), filters, order).map(found => found.car),
+    find(appraise_all(market, strikes, left_out, further), filters, order).map(found => found.car),
     market.filter(car => filters.allows(car)),
   )
 
-  appraised = appraise_all(market, strikes, left_out)
+  appraised = appraise_all(market, strikes, left_out, further)
   allowed = appraised.filter(found => filters.allows(found.car))
   prove allowed.map(found => found.car)
     == appraised.map(found => found.car).filter(car => filters.allows(car))

@@ -9,7 +9,8 @@ const mixed: List<Car> = [
 ]
 
 fn ids(market: [Car], filters: Filters = Filters {}, order: Order = :percent) -> List<Int> {
-  find(appraise_all(market, Strikes {}, LeftOut {}), filters, order).map(found => found.car.id)
+  find(appraise_all(market, Strikes {}, LeftOut {}, LookedFurther {}), filters, order)
+    .map(found => found.car.id)
 }
 
 test "each limit lets in a car that's exactly on it, and none past it" {
@@ -49,6 +50,10 @@ test "a gap in dollars ranks differently from one in percent, and no verdict com
 test "a budget that hides all of a car's comparisons leaves its estimate alone" {
   market = finches([7000, 9000, 9500, 10_000, 10_500, 11_000, 16_000])
   strikes = Strikes { pairs: [Strike { car: 1, other: 7 }, Strike { car: 2, other: 3 }] }
-  found = find(appraise_all(market, strikes, LeftOut {}), Filters { budget: 7000 }, :percent)
+  found = find(
+    appraise_all(market, strikes, LeftOut {}, LookedFurther {}),
+    Filters { budget: 7000 },
+    :percent,
+  )
   expect found.map(it => it.estimate?.usual) == [some(10_000)]
 }
