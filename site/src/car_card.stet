@@ -36,7 +36,7 @@ pub view CarCard(appraisal: Appraisal) {
 
 fn basis(appraisal: Appraisal) -> Text {
   kind = if appraisal.car.damage.is_serious { "similar damaged" } else { "similar" }
-  changes = words.changes(appraisal.struck_count(), appraisal.passed_over.size)
+  changes = words.changes(appraisal)
   edits = changes.map(note => " · {note}").join("")
   "Against {appraisal.prices().size} {kind} cars{edits}"
 }

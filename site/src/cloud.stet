@@ -3,33 +3,25 @@ import ./appraisals { Appraisal }
 import ./cars { Car }
 import ./scales { Scale }
 import ./verdicts { Estimate, Verdict }
+import ./words
 
 const reach_pixels = 14.0
 
-pub data Point {
-  car: Car,
-  estimate: Estimate,
-  struck_count: Int,
-  passed_over_count: Int,
-  left: F64,
-  bottom: F64,
-}
+pub data Point { car: Car, estimate: Estimate, changes: List<Text>, left: F64, bottom: F64 }
 
 pub data Cloud { prices: Scale, gaps: Scale, points: List<Point> }
 
 // A car with no verdict has no gap, and so no point.
 pub fn Cloud.new(found: [Appraisal]) -> Cloud {
-  judged = found.filter_map(it => (it.car, try it.estimate, it.struck_count(), it.passed_over.size))
-  prices = Scale.covering(judged.map(((car, _, _, _)) => Int(car.price)))
+  judged = found.filter_map(it => (it.car, try it.estimate, words.changes(it)))
+  prices = Scale.covering(judged.map(((car, _, _)) => Int(car.price)))
 
   // The axis always reaches 10% each way, so that small gaps look small.
-  gaps =
-    Scale.covering(judged.map(((_, estimate, _, _)) => per_mille_below(estimate)) + [-100, 100])
-  points = judged.map(((car, estimate, struck_count, passed_over_count)) => Point {
+  gaps = Scale.covering(judged.map(((_, estimate, _)) => per_mille_below(estimate)) + [-100, 100])
+  points = judged.map(((car, estimate, changes)) => Point {
     car,
     estimate,
-    struck_count,
-    passed_over_count,
+    changes,
     left: prices.position(car.price),
     bottom: gaps.position(per_mille_below(estimate)),
   })

@@ -1,10 +1,11 @@
 // The figures here are the owner's.
 import test_tabs { BrowserTab, css, open_tab, wait }
-import ./helpers { is_focus_in_view, linked_ids, open_further }
+import ./helpers { is_focus_in_view, linked_ids, open_further, search_for }
 
 with test_tabs
 
 const four_listed = "Only 4 similar cars listed. A verdict needs 5."
+const rough = "This is a rough estimate, since you looked further."
 
 fn rows(tab: BrowserTab) -> List<Int> { linked_ids(tab, "tbody tr") }
 
@@ -28,6 +29,7 @@ test "looking further fills the table up to eight rows, for that car alone, and 
     expect it.texts(css("td .further")) == List.filled(4, "Further away")
     expect it.texts(css("tr:nth-child(5) .sum")) == ["$6,700", "$0", "−$748", "+$335", "$6,287"]
     expect verdict(it) == ["$6,139", "Fair price", "$239 (4%) below the usual price"]
+    expect it.is_visible(rough)
     expect it.count(css(".mark.disc")) == 8 and offered(it) == ["Stop looking further"]
   }
 
@@ -42,6 +44,9 @@ test "a further row's strike is hidden when the buyer stops, and returns with th
   tab = open_further(123)
   tab.click("Strike out car 7")
   expect tab.texts(css("#usual, #basis")) == ["$6,051", "$6,139 before you struck out 1"]
+  expect tab.texts(css("{search_for(tab, 123)} .basis"))
+    == ["Against 7 similar cars · you struck out 1 · you looked further"]
+  tab.back()
   tab.click("Stop looking further")
   expect rows(tab).size == 4 and verdict(tab) == ["Unknown", "No verdict", four_listed]
   expect tab.count(css(".struck")) == 0 and tab.is_disabled("Restore all")
@@ -67,13 +72,14 @@ test "a car with no comparisons gets those within 60,000 miles, and a verdict st
   expect rows(tab) == [1568, 837, 1869, 1379, 960] and verdict(tab)[..2] == ["$8,850", "Overpriced"]
   tab.click("Strike out car 1")
   expect verdict(tab) == ["Unknown", "No verdict", "Only 4 similar cars left. A verdict needs 5."]
+  expect not tab.is_visible(rough)
 }
 
 test "a car that's five years older isn't taken, even if that leaves too few" {
   set_time_limit(120s)
   tab = open_further(370)
   expect rows(tab)[2..] == [1005, 565] and verdict(tab) == ["Unknown", "No verdict", four_listed]
-  expect tab.texts(css(".further-choice p")).join("") == ""
+  expect tab.texts(css(".further-choice p")).join("") == "" and not tab.is_visible(rough)
 }
 
 test "a car with five comparisons can't look further, even once one is struck out" {

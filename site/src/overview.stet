@@ -35,7 +35,7 @@ view Pick(label: Str, appraisal: Appraisal) {
     <small>{label}</small>
     <b>"{appraisal.car.title()}, {words.dollars(appraisal.car.price)}"</b>
     <span>{appraisal.estimate.map(it => "{words.gap(it)} usual") else "No verdict"}</span>
-    for note in words.changes(appraisal.struck_count(), appraisal.passed_over.size) {
+    for note in words.changes(appraisal) {
       <small>{note}</small>
     }
     <SeriousDamage car={appraisal.car}/>
@@ -95,7 +95,7 @@ view Callout(point: Point) {
     <p class.leftward={point.left > 50.0}>
       <b>"{point.car.title()}, {words.dollars(point.car.price)}"</b>
       <span>"{words.gap(point.estimate)} usual"</span>
-      for note in words.changes(point.struck_count, point.passed_over_count) { <span>{note}</span> }
+      for note in point.changes { <span>{note}</span> }
       <SeriousDamage car={point.car}/>
     </p>
   </div>

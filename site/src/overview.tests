@@ -1,6 +1,6 @@
 // The figures here were worked out from the raw listings, apart from the page's code.
 import test_tabs { css, open_tab }
-import ./helpers { toggle_remarks }
+import ./helpers { linked_ids, open_further, toggle_remarks }
 
 with test_tabs
 
@@ -88,4 +88,30 @@ test "the picks and the callout tell of listings passed over, after any strikes"
   expect tab.texts(css(".pick small:not(:first-child)")) == notes + notes
   tab.point_at(scatter, 50.0, 8.0)
   expect tab.texts(css(".callout span"))[1..] == notes
+}
+
+test "a rough estimate counts in the ranking, and its picks and callout say that you looked further" {
+  set_time_limit(120s)
+  tab = open_further(335)
+  tab.visit("/?sort=dollars")
+  expect linked_ids(tab, ".car")[..4] == [1348, 1453, 1097, 335]
+  expect tab.count(css(".car"), showing: "you looked further") == 1
+  tab.visit("/?model=tind&age=1")
+  expect linked_ids(tab, ".car") == [335]
+  expect tab.texts(css(".pick small:not(:first-child)")) == List.filled(2, "you looked further")
+  tab.point_at(scatter, 50.0, 8.0)
+  expect tab.texts(css(".callout span"))[1..] == ["you looked further"]
+}
+
+test "with no verdict, the cheapest car tells of looking further, and its card doesn't" {
+  set_time_limit(120s)
+
+  // This car gets seven comparisons.
+  tab = open_further(755)
+  for number in 1..=3 { tab.click("Strike out car {number}") }
+  tab.visit("/?sort=price")
+  expect tab.texts(css(".pick small"))[1..]
+    == ["Cheapest", "you struck out 3", "you looked further"]
+  expect linked_ids(tab, ".car")[0] == 755
+  expect tab.count(css(".car"), showing: "you looked further") == 0
 }

@@ -6,9 +6,15 @@ dt, #basis, #untouched { letter-spacing: 0; color: var(--muted-foreground); font
 dd { font-size: clamp(1.4rem, 3vw, 2rem); font-weight: 700; letter-spacing: -0.02em; line-height: 1.15 }
 
 .outcome { display: flex; align-items: center; gap: 0.6rem; color: var(--tone); font-size: clamp(0.8rem, 2.5vw, 1rem) }
+#rough { font-size: 0.82rem }
 
 /* Words that a strike can make wrap have room for it, so that nothing moves from under the pointer. */
 .outcome { min-height: 2lh }
+#rough { min-height: 1lh }
+
+@media (width < 28rem) {
+  #rough { min-height: 2lh }
+}
 
 @media (width < 24rem) {
   #basis { min-height: 2lh }
@@ -20,5 +26,6 @@ dd { font-size: clamp(1.4rem, 3vw, 2rem); font-weight: 700; letter-spacing: -0.0
 
   /* A control that gets the focus is scrolled clear of it. */
   :global(html:has(#usual)) { scroll-padding-top: 11rem }
-  :global(html:has(#untouched)) { scroll-padding-top: 13.5rem }
+  :global(html:has(#untouched, #rough)) { scroll-padding-top: 13.5rem }
+  :global(html:has(#rough + #untouched)) { scroll-padding-top: 16rem }
 }

@@ -24,6 +24,12 @@ pub view VerdictPanel(appraisal: Appraisal) {
         }
       </b>
     </p>
+    // This is there whenever a strike could bring the warning or take it away, to keep its room.
+    if appraisal.has_further_rows() and appraisal.before_strikes() is not none {
+      <p id="rough" class="warning">
+        if appraisal.estimate is not none { "This is a rough estimate, since you looked further." }
+      </p>
+    }
     if not appraisal.passed_over.is_empty() {
       <p id="untouched">{words.untouched(market.untouched_estimate(appraisal.car))}</p>
     }

@@ -67,10 +67,12 @@ pub fn untouched(estimate: Estimate?) -> Text {
 }
 
 // What the search says beside a car whose comparisons the buyer has changed.
-pub fn changes(struck: Int, passed_over: Int) -> List<Text> {
+pub fn changes(appraisal: Appraisal) -> List<Text> {
+  (struck, passed_over) = (appraisal.struck_count(), appraisal.passed_over.size)
   var notes = List<Text>()
   if struck > 0 { notes.push("you struck out {struck}") }
   if passed_over > 0 { notes.push("you left out {passed_over}") }
+  if appraisal.has_further_rows() { notes.push("you looked further") }
   notes
 }
 

@@ -27,3 +27,11 @@ test "a fair price has no warning, and nor has a car with no verdict" {
   expect judged([9900, 9900, 9900, 9900, 11_000]) == (:fair, none)
   expect judged([9000, 9000, 9000, 30_000]) == (none, none)
 }
+
+test "looking further is told of last, and only if it found a car" {
+  market = finches([9000, 9000]) + [finch(3, year: 2016)]
+  left_out = LeftOut { singles: Set.of([2]) }
+  expect changes(appraise(finch(99), market, [3], left_out, looks_further: true))
+    == ["you struck out 1", "you left out 1", "you looked further"]
+  expect changes(appraise(finch(99), market[..2], [3], looks_further: true)) == []
+}
