@@ -1,6 +1,6 @@
-// The figures here are the owner's.
+// The figures here are the owner's, or were worked out from the raw listings.
 import test_tabs { BrowserTab, css, open_tab, wait }
-import ./helpers { is_focus_in_view, linked_ids, open_further, search_for }
+import ./helpers { bring_all_back, is_focus_in_view, linked_ids, open_further, search_for }
 
 with test_tabs
 
@@ -141,4 +141,52 @@ test "looking further works when what's saved can't be read, or there's no room 
 
   tab.click("Look further")
   expect verdict(tab)[0] == "$6,139"
+}
+
+test "looking further compares a wreck only with other wrecks" {
+  set_time_limit(120s)
+  tab = open_further(459)
+  expect rows(tab) == [965, 1708, 1113, 1082, 1540, 589] and tab.count(css("td .danger")) == 6
+  expect verdict(tab)[0] == "$12,634"
+}
+
+test "a further row that's left out is replaced and passed over, and can be brought back" {
+  set_time_limit(120s)
+  tab = open_further(123)
+  tab.click("Leave out everywhere: car 5")
+  expect rows(tab)[4..] == [1065, 732, 1667, 1198]
+  expect tab.texts(css("#usual, #untouched"))
+    == ["$6,163", "With nothing left out or struck out: $6,139"]
+
+  // Car 1316 is within the usual limits, but it's less alike than car 1052.
+  tab.click("Leave out everywhere: car 4")
+  expect rows(tab)[3..] == [1065, 732, 1667, 1198, 758]
+  expect linked_ids(tab, "#passed-over li") == [1052, 1316]
+  expect tab.texts(css("{search_for(tab, 123)} .basis"))
+    == ["Against 8 similar cars · you left out 2 · you looked further"]
+  tab.back()
+  tab.click("Stop looking further")
+  expect linked_ids(tab, "#passed-over li") == [1316]
+  expect tab.texts(css("#untouched")) == ["With nothing left out or struck out: no verdict"]
+  tab.click("Look further")
+  tab.click(css("#passed-over li:first-child button"))
+  expect rows(tab)[3..] == [1052, 1065, 732, 1667, 1198]
+}
+
+test "the choice does nothing while a car has five comparisons, and outlasts that" {
+  set_time_limit(120s)
+  tab = open_tab("/cars/837")
+  (ids, usual) = (rows(tab), verdict(tab))
+  tab.click("Leave out everywhere: car 1")
+  tab.click("Look further")
+  expect rows(tab).size == 8 and tab.is_visible(rough)
+  expect tab.texts(css("#untouched")) == ["With nothing left out or struck out: {usual[0]}"]
+
+  bring_all_back(tab)
+  expect rows(tab) == ids and verdict(tab) == usual
+  expect offered(tab) == [] and not tab.is_visible(rough)
+  expect tab.texts(css("{search_for(tab, 837)} .basis")) == ["Against 5 similar cars"]
+  tab.back()
+  tab.click("Leave out everywhere: car 5")
+  expect rows(tab).size == 8 and offered(tab) == ["Stop looking further"]
 }
