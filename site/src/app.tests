@@ -17,6 +17,8 @@ test "the method is explained with the rules' own numbers, and can be closed" {
   expect tab.has_text(css("dialog"), "up 5% for every level that its trim is lower, and down")
   expect tab.has_text(css("dialog"), "only this car's estimate, and nothing takes its place")
   expect tab.has_text(css("dialog"), "as though it weren't listed, so the next closest takes its")
+  expect tab.has_text(css("dialog"), "up to 8 rows, with the closest other listings of the same")
+  expect tab.has_text(css("dialog"), "within 4 years and 60,000 mi.")
   tab.press("escape")
   expect tab.count(css("dialog")) == 0
   tab.click("How it works")

@@ -2,7 +2,7 @@
 import widgets/dialog
 import ./cars { listing_year }
 import ./comparisons { percent_per_10k_miles, percent_per_trim_level, percent_per_year }
-import ./similarity { max_comparables, max_miles_apart, max_years_apart, min_comparisons }
+import ./similarity { further_miles_apart, further_table_size, further_years_apart, max_comparables, max_miles_apart, max_years_apart, min_comparisons }
 import ./verdicts { large_percent, notable_percent }
 import ./words
 
@@ -47,6 +47,17 @@ pub view Method(on.close) {
         "Press “Leave out everywhere”, or tick a seller's remark in “Your comparisons”. Every "
         "estimate is then made as though it weren't listed, so the next closest takes its place. "
         "It stays in the results, with its own verdict, and bringing it back keeps your strikes."
+      </li>
+    </ul>
+    <h3>"If there are too few"</h3>
+    <ul>
+      <li>
+        <b>"Look further, for one car. "</b>
+        "With fewer than {min_comparisons} comparisons, “Look further” fills its table up to "
+        "{further_table_size} rows, with the closest other listings of the same model within "
+        "{words.years(further_years_apart)} and {words.miles(further_miles_apart)}. They're marked "
+        "“Further away” and count like any other, so the estimate is rougher. Cars with serious "
+        "damage are still compared only with each other, and those that you left out stay out."
       </li>
     </ul>
     <p class="muted">
