@@ -1,12 +1,13 @@
 #!/usr/bin/env python3
-"""However a buyer changes their strikes or what's left out, the change outlasts a browser that's killed."""
+"""However a buyer changes their strikes, what's left out or how far to look, it outlasts a browser that's killed."""
 import tempfile
 import time
 
 from support.chromium import Chromium, serve_site
 
-# The rows that are struck out, and each reason why this car or one passed over is left out.
-CHANGES = "td .struck .index, main .reason"
+# The rows that are struck out, each reason why this car or one passed over is left out, and the
+# marks of rows that are further away.
+CHANGES = "td .struck .index, main .reason, td .further"
 SINGLY = "Left out singly"
 BY_REMARK = ["Left out by remark: Moving, must sell"] * 3
 
@@ -21,23 +22,28 @@ PRESSES = [
     (["Your comparisons", "Moving, must sell92 listings"], BY_REMARK),
     (["Your comparisons", "Bring all back"], []),
 ]
+FURTHER_PRESSES = [
+    (["Look further"], ["Further away"] * 4),
+    (["Stop looking further"], []),
+]
 
 site = serve_site()
-with tempfile.TemporaryDirectory(ignore_cleanup_errors=True) as profile:
-    before = []
-    for labels, after in PRESSES:
+for car, presses in [(1069, PRESSES), (123, FURTHER_PRESSES)]:
+    with tempfile.TemporaryDirectory(ignore_cleanup_errors=True) as profile:
+        before = []
+        for labels, after in presses:
+            with Chromium(site, profile) as browser:
+                browser.open_car(car)
+                browser.expect_texts(CHANGES, before)
+                for label in labels:
+                    browser.click(label)
+                browser.expect_texts(CHANGES, after)
+                time.sleep(3)
+            before = after
+
         with Chromium(site, profile) as browser:
-            browser.open_car(1069)
-            browser.expect_texts(CHANGES, before)
-            for label in labels:
-                browser.click(label)
-            browser.expect_texts(CHANGES, after)
+            browser.open_car(car)
+
+            # What a crash took comes back a moment after the page opens.
             time.sleep(3)
-        before = after
-
-    with Chromium(site, profile) as browser:
-        browser.open_car(1069)
-
-        # What a crash took comes back a moment after the page opens.
-        time.sleep(3)
-        browser.expect_texts(CHANGES, before)
+            browser.expect_texts(CHANGES, before)

@@ -46,4 +46,10 @@ for text_size in [12, 16, 20, 24, 32]:
         if browser.evaluate(SPILLS):
             wrong.append(f"what's left out spills, with text of {text_size}")
 
+        browser.open_car(335)
+        browser.click("Look further")
+        browser.expect_texts("td .further", ["Further away"] * 6)
+        if browser.evaluate(SPILLS):
+            wrong.append(f"the rows that are further away spill, with text of {text_size}")
+
 assert not wrong, "\n".join(wrong)

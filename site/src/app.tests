@@ -1,5 +1,5 @@
 import test_tabs { css, open_tab }
-import ./helpers { open_without }
+import ./helpers { open_further, open_without }
 
 with test_tabs
 
@@ -29,7 +29,8 @@ test "the method is explained with the rules' own numbers, and can be closed" {
 test "no screen scrolls sideways, from a small phone to a laptop" {
   set_time_limit(120s)
   tab = open_without(each<List<Int>>([], [1910, 1069, 1635]), "/")
-  for address in ["/", "/cars/1910", "/cars/459", "/cars/158"] {
+  for id in [335, 1484] { open_further(id).close() }
+  for address in ["/", "/cars/1910", "/cars/459", "/cars/158", "/cars/335", "/cars/1484"] {
     tab.visit(address)
     for width in [320, 660, 840, 1160] {
       tab.resize(width, 800)
@@ -67,6 +68,11 @@ test "pressing things at random breaks nothing" {
   open_without([1555, 638, 49], "/cars/49").run_random_steps(40)
 }
 
+test "pressing things at random breaks nothing while looking further" {
+  set_time_limit(120s)
+  open_further(123).run_random_steps(40)
+}
+
 test "the verdict doesn't hide a row that's reached by the keyboard" {
   set_time_limit(120s)
   tab = open_tab("/cars/158")
@@ -81,13 +87,17 @@ test "the verdict doesn't hide a row that's reached by the keyboard" {
 test "each of a car's controls is in view when it has the focus, going down or back up" {
   set_time_limit(180s)
 
-  // With its first comparison left out, the verdict has another line.
-  tab = open_without(each<List<Int>>([], [1635]), "/cars/158")
+  // With its first comparison left out, the verdict has another line. Looking further, as for car
+  // 123, adds a warning too.
+  (id, rows, singles) =
+    each<(Int, Int, List<Int>)>((158, 12, []), (158, 12, [1635]), (123, 8, []), (123, 8, [1052]))
+  tab = open_without(singles, "/cars/{id}")
+  if id == 123 { tab.click("Look further") }
   (width, height) = each((320, 568), (1024, 700), (1280, 600))
   tab.resize(width, height)
   tab.focus("Back to results")
   var hidden = List<Text>()
-  for (key, last) in [("tab", "Strike out car 12"), ("shift+tab", "Back to results")] {
+  for (key, last) in [("tab", "Strike out car {rows}"), ("shift+tab", "Back to results")] {
     while not tab.is_focused(last) {
       tab.press(key)
 

@@ -1,6 +1,6 @@
 // With their margins, car 49's axes run from 39,620 to 75,412 miles, and from $8,191 to $11,809.
 import test_tabs { BrowserTab, css, open_tab }
-import ./helpers { middle, percent_of, place_of }
+import ./helpers { middle, open_further, percent_of, place_of }
 
 with test_tabs
 
@@ -181,6 +181,20 @@ test "at any width, the plot and the rows stay where they are as the verdict cha
   }
 
   expect tab.is_visible("No verdict")
+}
+
+test "at any width, nothing moves as strikes take away the warning of a rough estimate" {
+  set_time_limit(120s)
+  tab = open_further(123)
+  if each(false, true) { tab.click("Leave out everywhere: car 5") }
+  at_first = tops_by_width(tab)
+  for number in 5..=8 {
+    expect tab.has_text(css("#rough"), "rough estimate")
+    tab.press_in(css("[data-number='{number}'] + .disc"), "enter")
+    expect tops_by_width(tab) == at_first
+  }
+
+  expect not tab.has_text(css("#rough"), "rough estimate")
 }
 
 // The window is too tall to scroll.

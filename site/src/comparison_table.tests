@@ -1,13 +1,15 @@
 import test_tabs { css, open_tab }
-import ./helpers { is_focus_in_view, linked_ids }
+import ./helpers { is_focus_in_view, linked_ids, open_further }
 
 with test_tabs
 
 test "at any width, a row's five sums stand apart on one line, with nothing to scroll to" {
   set_time_limit(120s)
 
-  // Car 462 has the longest sums of all, and car 187 has mileages of six digits.
-  tab = open_tab("/cars/{each(462, 187)}")
+  // Car 462 has the longest sums of all, and car 187 has mileages of six digits. Car 335
+  // has the largest sums in a row that's further away.
+  (id, looks_further) = each((462, false), (187, false), (462, true), (335, true))
+  tab = if looks_further { open_further(id) } else { open_tab("/cars/{id}") }
   for width in [320, 390, 640, 735, 736, 1152, 1280] {
     tab.resize(width, 800)
     expect not tab.overflows_horizontally(css(":has(table), td"))

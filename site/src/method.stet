@@ -2,7 +2,10 @@
 import widgets/dialog
 import ./cars { listing_year }
 import ./comparisons { percent_per_10k_miles, percent_per_trim_level, percent_per_year }
-import ./similarity { further_miles_apart, further_table_size, further_years_apart, max_comparables, max_miles_apart, max_years_apart, min_comparisons }
+import ./similarity {
+  further_miles_apart, further_table_size, further_years_apart, max_comparables, max_miles_apart,
+  max_years_apart, min_comparisons,
+}
 import ./verdicts { large_percent, notable_percent }
 import ./words
 

@@ -1,10 +1,17 @@
 // Which cars a car is compared with once some are left out, and which of those it passes over.
 import ./cars { Car }
 import ./left_out { LeftOut }
-import ./similarity { closest_first, comparables, distance, further_places, is_comparable, max_comparables }
+import ./similarity {
+  closest_first, comparables, distance, further_places, is_comparable, max_comparables,
+}
 
 // Returns the cars to compare with, and those that are passed over.
-pub fn choose(car: Car, market: [Car], left_out: LeftOut, looks_further: Bool) -> (List<Car>, List<Car>) {
+pub fn choose(
+  car: Car,
+  market: [Car],
+  left_out: LeftOut,
+  looks_further: Bool,
+) -> (List<Car>, List<Car>) {
   claim result.0 == comparables(car, left_out.remaining(market), looks_further)
   claim result.1 == passed_over(car, market, left_out, looks_further)
 
@@ -51,7 +58,8 @@ fn first_left_out(ranked: [Car], left_out: LeftOut, places: Size) -> List<Car> {
 
   var passed = List<Car>(), places_taken = 0
   for at, other in ranked {
-    invariant places_taken == ranked[..at].count(it => not left_out.has(it)) and places_taken <= places
+    invariant places_taken == ranked[..at].count(it => not left_out.has(it))
+      and places_taken <= places
     invariant passed == ranked[..at].filter(it => left_out.has(it))
     invariant every i in 0..at { ranked[..i].count(it => not left_out.has(it)) < places }
 
@@ -64,7 +72,13 @@ fn first_left_out(ranked: [Car], left_out: LeftOut, places: Size) -> List<Car> {
 
 // A listing is passed over just when it's left out, and would be among the car's comparisons were
 // it alone brought back.
-pub proof fn passed_over_would_return(car: Car, back: Car, market: [Car], left_out: LeftOut, looks_further: Bool) {
+pub proof fn passed_over_would_return(
+  car: Car,
+  back: Car,
+  market: [Car],
+  left_out: LeftOut,
+  looks_further: Bool,
+) {
   require market.all_distinct(other => other.id)
 
   spec with_it = market.filter(other => other == back or not left_out.has(other))
@@ -83,8 +97,10 @@ pub proof fn passed_over_would_return(car: Car, back: Car, market: [Car], left_o
 
 // Leaving out never changes a car's comparisons without its screen listing something.
 pub proof fn no_silent_change(car: Car, market: [Car], left_out: LeftOut, looks_further: Bool) {
-  require market.all_distinct(other => other.id) and passed_over(car, market, left_out, looks_further).is_empty()
-  claim comparables(car, left_out.remaining(market), looks_further) == comparables(car, market, looks_further)
+  require market.all_distinct(other => other.id)
+    and passed_over(car, market, left_out, looks_further).is_empty()
+  claim comparables(car, left_out.remaining(market), looks_further)
+    == comparables(car, market, looks_further)
 
   ranked = closest_first(car, market, :near)
   places = min(12, ranked.size)

@@ -7,6 +7,15 @@ import ./samples { finch, finches }
 // Leaving listings out gives a car other comparisons, and so another plot.
 const ticked: List<List<Remark>> = [[], [:customized], Remark.all]
 
+// Each car's appraisal, and for one that can look further, the appraisal that gives.
+fn appraisals_of(market: [Car], left_out: LeftOut) -> List<Appraisal> {
+  usual = market.map(car => appraise(car, market, [], left_out))
+  further = usual
+    .filter(it => it.can_look_further())
+    .map(it => appraise(it.car, market, [], left_out, looks_further: true))
+  usual + further
+}
+
 // The middles of the diamond and the dots, in pixels from a plot's bottom left corner.
 fn middles(appraisal: Appraisal, across: Across, width: F64, height: F64) -> List<(F64, F64)> {
   layout = PlotLayout(appraisal, across)
@@ -34,8 +43,7 @@ test "on no car's plot does one mark cover the middle of another" {
   market = made_up.listings()
   across = each(Across.miles, Across.year)
   left_out = LeftOut { remarks: Set.of(ticked[each(0..ticked.size)]) }
-  for car in market {
-    appraisal = appraise(car, market, [], left_out)
+  for appraisal in appraisals_of(market, left_out) {
     for (width, height) in [(160.0, 256.0), (420.0, 320.0), (960.0, 384.0)] {
       expect not is_any_covered(middles(appraisal, across, width, height))
     }
@@ -47,11 +55,10 @@ test "every car's marks fall within its axes, and none is nudged far" {
   market = made_up.listings()
   (across, furthest) = each((Across.miles, 32), (Across.year, 0))
   left_out = LeftOut { remarks: Set.of(ticked[each(0..ticked.size)]) }
-  for car in market {
-    appraisal = appraise(car, market, [], left_out)
+  for appraisal in appraisals_of(market, left_out) {
     layout = PlotLayout(appraisal, across)
     expect appraisal.prices().all(price => 0.0 < layout.prices.position(price) < 100.0)
-    for plotted in appraisal.comparisons.map(other => other.car) + [car] {
+    for plotted in appraisal.comparisons.map(other => other.car) + [appraisal.car] {
       expect 0.0 < layout.prices.position(plotted.price) < 100.0
       expect 0.0 < layout.left(plotted) < 100.0
       expect layout.nudge(plotted).abs() <= furthest
@@ -63,11 +70,10 @@ test "by year, every mark is under its own year's label" {
   set_time_limit(120s)
   market = made_up.listings()
   left_out = LeftOut { remarks: Set.of(ticked[each(0..ticked.size)]) }
-  for car in market {
-    appraisal = appraise(car, market, [], left_out)
+  for appraisal in appraisals_of(market, left_out) {
     layout = PlotLayout(appraisal, :year)
     ticks = layout.ticks()
-    for plotted in appraisal.comparisons.map(other => other.car) + [car] {
+    for plotted in appraisal.comparisons.map(other => other.car) + [appraisal.car] {
       expect ticks.last_where(tick => tick.position < layout.left(plotted))?.label
         == "’{plotted.year - 2000}"
     }
