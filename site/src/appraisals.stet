@@ -84,6 +84,8 @@ pub fn appraise(
 
 fn prices_that_count(compared: [Comparison]) -> List<Int> {
   claim result.size == compared.count(other => not other.is_struck)
+  claim result.sum() == compared.filter(other => not other.is_struck).sum(other => other.adjusted)
+  claim every price in result { price >= 1 }
   claim every price in result {
     any other in compared { not other.is_struck and other.adjusted == price }
   }

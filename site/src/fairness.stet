@@ -2,7 +2,7 @@
 import ./appraisals { appraise }
 import ./cars { Car }
 import ./left_out { LeftOut }
-import ./similarity { comparables, is_comparable }
+import ./similarity { Band, comparables, is_comparable }
 
 // A seller can't sway a car's estimate with its own listing, at any price. Nor can a wreck sway a
 // sound car's, or a sound car make a wreck look like a bargain.
@@ -15,14 +15,20 @@ pub proof fn no_undue_influence(
   without_it: [Car],
   struck: [Int],
   left_out: LeftOut,
+  looks_further: Bool,
 ) {
   require intruder.id == car.id or intruder.damage.is_serious != car.damage.is_serious
   require with_it == before + [intruder] + after and without_it == before + after
-  claim appraise(car, with_it, struck, left_out).estimate
-    == appraise(car, without_it, struck, left_out).estimate
+  claim appraise(car, with_it, struck, left_out, looks_further).estimate
+    == appraise(car, without_it, struck, left_out, looks_further).estimate
 
-  prove with_it.filter(other => is_comparable(car, other))
-    == without_it.filter(other => is_comparable(car, other))
+  (rest_with, rest_without) = (left_out.remaining(with_it), left_out.remaining(without_it))
+  prove every band: Band {
+    rest_with.filter(other => is_comparable(car, other, band))
+      == rest_without.filter(other => is_comparable(car, other, band))
+  }
+
+  prove comparables(car, rest_with, looks_further) == comparables(car, rest_without, looks_further)
 }
 
 // A listing that's left out, for either reason, might as well never have been listed.
@@ -35,30 +41,46 @@ pub proof fn left_out_has_no_influence(
   without_it: [Car],
   struck: [Int],
   left_out: LeftOut,
+  looks_further: Bool,
 ) {
   require left_out.has(gone)
   require with_it == before + [gone] + after and without_it == before + after
-  claim appraise(car, with_it, struck, left_out).estimate
-    == appraise(car, without_it, struck, left_out).estimate
+  claim appraise(car, with_it, struck, left_out, looks_further).estimate
+    == appraise(car, without_it, struck, left_out, looks_further).estimate
 
   // The estimate depends only on the listings that remain, and those are the same.
   prove left_out.remaining(with_it) == left_out.remaining(without_it)
-  prove comparables(car, left_out.remaining(with_it))
-    == comparables(car, left_out.remaining(without_it))
+  prove comparables(car, left_out.remaining(with_it), looks_further)
+    == comparables(car, left_out.remaining(without_it), looks_further)
 }
 
 // Leaving out does nothing else: the estimate is the one that the other listings give by
 // themselves.
-pub proof fn as_though_never_listed(car: Car, market: [Car], struck: [Int], left_out: LeftOut) {
-  claim appraise(car, market, struck, left_out).estimate
-    == appraise(car, left_out.remaining(market), struck).estimate
+pub proof fn as_though_never_listed(
+  car: Car,
+  market: [Car],
+  struck: [Int],
+  left_out: LeftOut,
+  looks_further: Bool,
+) {
+  claim appraise(car, market, struck, left_out, looks_further).estimate
+    == appraise(car, left_out.remaining(market), struck, LeftOut {}, looks_further).estimate
 
   rest = left_out.remaining(market)
   prove LeftOut {}.remaining(rest) == rest
 }
 
-pub proof fn nothing_left_out_changes_nothing(car: Car, market: [Car], struck: [Int]) {
-  spec found = appraise(car, market, struck, LeftOut {})
-  claim found.comparisons.map(other => other.car) == comparables(car, market)
+pub proof fn nothing_left_out_changes_nothing(
+  car: Car,
+  market: [Car],
+  struck: [Int],
+  looks_further: Bool,
+) {
+  spec found = appraise(car, market, struck, LeftOut {}, looks_further)
+  claim found.comparisons.map(other => other.car) == comparables(car, market, looks_further)
   claim found.passed_over.is_empty() and not found.is_left_out
+
+  prove every other: Car { not LeftOut {}.has(other) }
+  prove LeftOut {}.remaining(market) == market
+  if found.passed_over.first() is some(first) { prove LeftOut {}.has(first) }
 }

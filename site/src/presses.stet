@@ -1,6 +1,6 @@
 // What a buyer can count on when they strike out or restore a comparison. Nothing calls these
 // functions. Each acts out a press, and is proved to return true for any market and strikes,
-// whatever is left out.
+// whatever is left out, and whether or not the buyer looks further.
 import ./appraisals { Appraisal, appraise }
 import ./cars { Car }
 import ./comparisons { Comparison }
@@ -11,15 +11,16 @@ pub fn gives_what_was_foretold(
   car: Car,
   market: [Car],
   left_out: LeftOut,
+  looks_further: Bool,
   take strikes: Strikes,
   at: Int,
 ) -> Bool {
   claim result
 
-  before = appraise(car, market, strikes.for_car(car.id), left_out)
+  before = appraise(car, market, strikes.for_car(car.id), left_out, looks_further)
   pressed = before.comparisons.get(at) else return true
   strikes.toggle(car, pressed)
-  after = appraise(car, market, strikes.for_car(car.id), left_out)
+  after = appraise(car, market, strikes.for_car(car.id), left_out, looks_further)
   proof same_totals(
     before,
     after,
@@ -34,14 +35,15 @@ pub fn restores_the_first_estimate(
   car: Car,
   market: [Car],
   left_out: LeftOut,
+  looks_further: Bool,
   take strikes: Strikes,
 ) -> Bool {
   claim result
 
-  first = appraise(car, market, [], left_out)
-  struck = appraise(car, market, strikes.for_car(car.id), left_out)
+  first = appraise(car, market, [], left_out, looks_further)
+  struck = appraise(car, market, strikes.for_car(car.id), left_out, looks_further)
   strikes.restore_all(car.id)
-  restored = appraise(car, market, strikes.for_car(car.id), left_out)
+  restored = appraise(car, market, strikes.for_car(car.id), left_out, looks_further)
   proof same_totals(struck, first, _ => true, other => not other.is_struck)
   proof same_totals(restored, first, other => not other.is_struck, other => not other.is_struck)
   struck.before_strikes() == first.estimate and restored.estimate == first.estimate
@@ -53,14 +55,15 @@ pub fn leaves_other_cars_alone(
   bystander: Car,
   market: [Car],
   left_out: LeftOut,
+  looks_further: Bool,
   take strikes: Strikes,
 ) -> Bool {
   require bystander.id != car.id
   claim result
 
-  before = appraise(bystander, market, strikes.for_car(bystander.id), left_out)
+  before = appraise(bystander, market, strikes.for_car(bystander.id), left_out, looks_further)
   strikes.toggle(car, pressed)
-  after = appraise(bystander, market, strikes.for_car(bystander.id), left_out)
+  after = appraise(bystander, market, strikes.for_car(bystander.id), left_out, looks_further)
   proof same_totals(before, after, other => not other.is_struck, other => not other.is_struck)
   after.estimate == before.estimate
 }
