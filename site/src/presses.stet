@@ -1,10 +1,11 @@
-// What a buyer can count on when they strike out or restore a comparison. Nothing calls these
-// functions. Each acts out a press, and is proved to return true for any market and strikes,
-// whatever is left out, and whether or not the buyer looks further.
+// What a buyer can count on when they strike out or restore a comparison, or look further. Nothing
+// calls these functions. Each acts out a press, and is proved to return true for any market and
+// strikes, whatever is left out.
 import ./appraisals { Appraisal, appraise }
 import ./cars { Car }
 import ./comparisons { Comparison }
 import ./left_out { LeftOut }
+import ./looked_further { LookedFurther }
 import ./strikes { Strikes }
 
 pub fn gives_what_was_foretold(
@@ -68,6 +69,93 @@ pub fn leaves_other_cars_alone(
   after.estimate == before.estimate
 }
 
+// The rows that the car had stay as they were, and any others follow them and are marked.
+pub fn looking_further_keeps_every_row(
+  car: Car,
+  market: [Car],
+  struck: [Int],
+  left_out: LeftOut,
+) -> Bool {
+  claim result
+
+  before = appraise(car, market, struck, left_out).comparisons
+  after = appraise(car, market, struck, left_out, looks_further: true).comparisons
+  prove before.size <= after.size
+  prove every i in 0..before.size { after[i].car == before[i].car }
+  prove every i in 0..before.size { after[i] == before[i] } by {
+    adjusted_alike(after[i], before[i], car)
+  }
+
+  after[..before.size] == before
+    and before.all(other => not other.is_further)
+    and after[before.size..].all(other => other.is_further)
+}
+
+pub fn looking_further_leaves_other_cars_alone(
+  car: Car,
+  looks_further: Bool,
+  bystander: Car,
+  market: [Car],
+  struck: [Int],
+  left_out: LeftOut,
+  take further: LookedFurther,
+) -> Bool {
+  require bystander.id != car.id
+  claim result
+
+  before = appraise(bystander, market, struck, left_out, further.has(bystander.id))
+  further.set(car.id, looks_further)
+  appraise(bystander, market, struck, left_out, further.has(bystander.id)).estimate
+    == before.estimate
+}
+
+// Until a buyer looks further, and once they stop, the estimate is the one within the usual limits.
+pub fn stopping_restores_the_estimate(
+  car: Car,
+  market: [Car],
+  struck: [Int],
+  left_out: LeftOut,
+  take further: LookedFurther,
+) -> Bool {
+  claim result
+
+  first = appraise(car, market, struck, left_out, LookedFurther {}.has(car.id))
+  further.set(car.id, false)
+  stopped = appraise(car, market, struck, left_out, further.has(car.id))
+  stopped.estimate == first.estimate and not stopped.has_further_rows()
+}
+
+// A car can look further just when it has fewer than five comparisons within the usual limits,
+// struck or not. With five, the choice does nothing.
+pub fn only_too_few_look_further(
+  car: Car,
+  market: [Car],
+  struck: [Int],
+  left_out: LeftOut,
+) -> Bool {
+  claim result
+
+  before = appraise(car, market, struck, left_out)
+  after = appraise(car, market, struck, left_out, looks_further: true)
+  is_short = before.comparisons.size < 5
+  spec (xs, ys) = (before.comparisons, after.comparisons)
+  prove looking_further_keeps_every_row(car, market, struck, left_out)
+  prove ys == xs + ys[xs.size..]
+  prove xs.count(other => not other.is_further) == xs.size
+  prove ys[xs.size..].count(other => not other.is_further) == 0
+  prove ys.count(other => not other.is_further) == xs.size
+  if not is_short {
+    prove ys.size == xs.size
+    prove ys == xs
+    proof same_totals(before, after, other => not other.is_struck, other => not other.is_struck)
+    prove after.estimate == before.estimate
+  }
+
+  before.can_look_further() == is_short
+    and after.can_look_further() == is_short
+    and (is_short or (after.estimate == before.estimate and not after.has_further_rows()))
+}
+
 // Two appraisals of a car against the same cars have the same adjusted prices. So picking the same
 // places from each gives the same count and the same sum.
 proof fn same_totals(
@@ -96,7 +184,7 @@ proof fn adjusted_alike(a: Comparison, b: Comparison, car: Car) {
   claim a.adjusted == b.adjusted
 
   // Only one whole number is left when the cents are dropped.
-  prove a.for_year == b.for_year and a.for_miles == b.for_miles and a.for_trim == b.for_trim
+  claim a.for_year == b.for_year and a.for_miles == b.for_miles and a.for_trim == b.for_trim
 }
 
 proof fn same_picks(
