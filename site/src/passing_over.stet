@@ -269,9 +269,6 @@ proof fn place_after_filter(ranked: [Car], at: Int, left_out: LeftOut, places: S
     == (ranked[..at].count(it => not left_out.has(it)) < places)
 
   ahead = ranked[..at].filter(it => not left_out.has(it))
-  behind = ranked[at + 1..].filter(other => other == ranked[at] or not left_out.has(other))
-  prove ranked == ranked[..at] + [ranked[at]] + ranked[at + 1..]
   prove not ranked[..at].has(ranked[at])
   prove ranked[..at].filter(other => other == ranked[at] or not left_out.has(other)) == ahead
-  prove with_it == ahead + [ranked[at]] + behind
 }

@@ -80,11 +80,6 @@ pub fn looking_further_keeps_every_row(
 
   before = appraise(car, market, struck, left_out).comparisons
   after = appraise(car, market, struck, left_out, looks_further: true).comparisons
-  prove before.size <= after.size
-  prove every i in 0..before.size { after[i].car == before[i].car }
-  prove every i in 0..before.size { after[i] == before[i] } by {
-    adjusted_alike(after[i], before[i], car)
-  }
 
   after[..before.size] == before
     and before.all(other => not other.is_further)
@@ -184,7 +179,7 @@ proof fn adjusted_alike(a: Comparison, b: Comparison, car: Car) {
   claim a.adjusted == b.adjusted
 
   // Only one whole number is left when the cents are dropped.
-  claim a.for_year == b.for_year and a.for_miles == b.for_miles and a.for_trim == b.for_trim
+  prove a.for_year == b.for_year and a.for_miles == b.for_miles and a.for_trim == b.for_trim
 }
 
 proof fn same_picks(

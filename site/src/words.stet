@@ -105,6 +105,10 @@ pub fn warning(appraisal: Appraisal) -> Text? {
 
   estimate = try appraisal.estimate
   prices = appraisal.prices()
+
+  // The prices are those of the comparisons that count, so either way of counting agrees.
+  prove prices.count(price => price < estimate.asking) == below
+  prove prices.count(price => price > estimate.asking) == above
   (against, how) = match estimate.verdict() {
     :great | :good => (prices.count(price => price < estimate.asking), "are cheaper")
     :high | :steep => (prices.count(price => price > estimate.asking), "cost more")
