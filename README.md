@@ -33,7 +33,8 @@ The brief leaves these numbers open. The rate for trim is the owner's, and the r
 
 1. A car's comparisons are the closest 12 listings of the same model, within 3 years and 30,000
    miles. A year apart counts as 12,000 miles apart, and ties go to the earlier listing. Trim plays
-   no part in this. They're chosen as though the listings that are left out weren't there.
+   no part in this. They're chosen as though the listings that are left out weren't there. A
+   buyer can widen the limits for a car with too few, as "Looking further" says below.
 2. Each one's price goes up by 7% for every year that it's older, 3% for every 10,000 miles more
    that it has done, and 5% for every level that its trim is lower: Base, Comfort, Premium. It goes
    down as much if it's newer, less driven or of a higher trim. All three adjustments are shares of
@@ -116,7 +117,8 @@ cost more"). An equal price is on neither side. The warning changes no verdict a
 
 ## The rules, and what's proved
 
-These are proved for any listings, strikes and filters, whatever is left out, for calls that return.
+These are proved for any listings, strikes and filters, whatever is left out and whether or not the
+buyer looks further, for calls that return.
 
 | Rule | Claims in site/src |
 |-|-|
@@ -125,13 +127,16 @@ These are proved for any listings, strikes and filters, whatever is left out, fo
 | With fewer than 5 comparisons left there's no estimate, and so no verdict. With 5 or more there's always one. | appraisals.stet |
 | Filtering and sorting never alter an estimate. That the screens appraise against the whole market is only tested. | search.stet |
 | Adding a car's own listing to the market doesn't change its estimate. Nor does adding a wreck for a sound car, or a sound car for a wreck. | fairness.stet |
-| The comparisons are just those of step 1, closest first, and a tie goes to the earlier listing. | similarity.stet |
+| The comparisons are just those of step 1, closest first, and a tie goes to the earlier listing. If there are fewer than 5 and the buyer looks further, the closest others within 4 years and 60,000 miles follow in the same way, up to 8 in all. | similarity.stet |
+| Looking further keeps every comparison that the car had, with its place, its sums and its strike. Just the added ones count as further away. That their rows say so is only tested. | presses.stet, appraisals.stet |
+| Looking further, or stopping, changes no other car's choice or estimate. Before it and after stopping, a car has step 1's comparisons alone, and their estimate. | presses.stet, looked_further.stet, similarity.stet |
+| A car can look further just when it has fewer than 5 comparisons within the usual limits, struck or not. With 5, the choice changes nothing. That the button follows this is only tested. | presses.stet |
 | A left-out listing is among no car's comparisons, and every estimate is what it would be if that listing didn't exist. With nothing left out, the comparisons are chosen from the whole market. | appraisals.stet, fairness.stet |
 | A listing is left out just while its remark is ticked or it's left out singly. Changing one remark or one listing leaves the other choices alone. "Bring all back" is only tested. | left_out.stet |
 | The listings passed over are just the left-out ones that would be comparisons were each alone brought back, closest first. With none passed over, a car's comparisons are those it has with nothing left out. Both need the listings' ids to differ. | passing_over.stet, appraisals.stet |
 | No listing counts twice among a car's comparisons, so long as the listings' ids differ. The page's 2,000 do. | similarity.stet, made_up.stet |
 | Each price is adjusted to the car that's being appraised, at the rates and with the rounding of step 2. It's the asking price plus the three adjustments. | comparisons.stet, appraisals.stet |
-| An adjustment never goes the wrong way, and the three together move a price by at most 40%. | comparisons.stet |
+| An adjustment never goes the wrong way, and the three together move a price by at most 40%, or 56% for one that's further away. | comparisons.stet |
 | The usual price is the average of the adjusted prices that count, rounded as in step 3. | appraisals.stet |
 | No price is called good or great unless a comparison that counts is dearer once adjusted, nor high or overpriced unless one is cheaper. | appraisals.stet |
 | A car gets a warning just when more than half of the prices that count are against its verdict, with the right counts and side. That its card shows it is only tested. | words.stet |
@@ -156,14 +161,17 @@ draws or saves, which car a control passes to the rules, or how `dollars` writes
   storage, edited addresses, narrow screens and random presses.
 - All 2,000 estimates, and those of generated markets, are compared with a plain version of the
   method in fairness.tests. With listings left out, so are three models' estimates and listings
-  passed over, and those of generated markets.
+  passed over, and those of generated markets. All three are compared while looking further too.
 - The counts in "you left out N", the price "With nothing left out or struck out" and the reasons'
   wording are read back. So is where the focus goes when a row is removed, and that a double click
   acts once, on a laptop and at 320 pixels.
+- The warning of a rough estimate, "you looked further" and "Nothing further was found." are read
+  back, and so is the choice after Reset, "Restore all" and "Bring all back".
 - Plots of six and of twelve comparisons are read back, and each dot of a crowded one is pressed, on
   a laptop and on a phone 320 pixels wide. plot_layout.tests checks all 2,000 layouts, by mileage
-  and by year, with nothing left out, with Customized and with all six remarks. Dots may overlap,
-  but in those none covers another's middle or is nudged over 32 pixels.
+  and by year, with nothing left out, with Customized and with all six remarks, and each again
+  where the car can look further. Dots may overlap, but in those none covers another's middle or is
+  nudged over 32 pixels.
   Those are pixels at the usual size of text, and test/text_size.py tries four other sizes.
 - A chart's labels are measured in Chromium, for a sample of cars, searches and widths. A row's five
   sums are measured at seven widths, from 320 pixels up.
@@ -178,7 +186,7 @@ checked as the page runs.
 
 In site/src, the rules are in the files above, which have no vars or views. made_up.stet makes the
 listings from a fixed seed. A change there changes the tests' figures, and which cars people's saved
-strikes and left-out listings name. market.stet has the shared state, and app.stet frames the two
+strikes and other choices name. market.stet has the shared state, and app.stet frames the two
 screens, search_screen.stet and car_screen.stet. A view's styles and tests are beside it.
 
 The page uses Stet's look, icons, dialog and sheet, data table and pagination. It leaves these parts:
