@@ -26,7 +26,9 @@ pub fn choose(
 }
 
 fn is_candidate(car: Car, other: Car, looks_further: Bool) -> Bool {
-  is_comparable(car, other) or (looks_further and is_comparable(car, other, :further))
+  // Most listings are of another model, and ruling those out first keeps the search quick.
+  other.model == car.model
+    and (is_comparable(car, other) or (looks_further and is_comparable(car, other, :further)))
 }
 
 // Returns the listings that are passed over for this car, closest first.
