@@ -117,44 +117,69 @@ cost more"). An equal price is on neither side. The warning changes no verdict a
 
 ## The rules, and what's proved
 
-These are proved for any listings, strikes and filters, whatever is left out and whether or not the
-buyer looks further, for calls that return.
+These rules are proved for any listings, filters and strikes, whatever is left out and whether or not
+the buyer looks further. The proofs cover the calculations, and not the screens that use them. So it's
+only tested that:
 
-| Rule | Claims in site/src |
+- each screen uses the whole market, with the buyer's own filters and saved choices;
+- each button acts on the right car, and the browser keeps the change;
+- the answers are shown correctly, including amounts, verdicts' names and colors, and warnings.
+
+Nor is it proved that a calculation never stops with an error. Indexes, sums and ranges that the
+compiler couldn't prove safe are checked as the page runs.
+
+| Choosing the comparisons | Claims in site/src |
 |-|-|
 | A car is never among its own comparisons. | appraisals.stet |
 | Cars with serious damage are compared only with each other. | appraisals.stet |
-| With fewer than 5 comparisons left there's no estimate, and so no verdict. With 5 or more there's always one. | appraisals.stet |
-| Filtering and sorting never alter an estimate. That the screens appraise against the whole market is only tested. | search.stet |
-| Adding a car's own listing to the market doesn't change its estimate. Nor does adding a wreck for a sound car, or a sound car for a wreck. | fairness.stet |
-| The comparisons are just those of step 1, closest first, and a tie goes to the earlier listing. If there are fewer than 5 and the buyer looks further, the closest others within 4 years and 60,000 miles follow in the same way, up to 8 in all. | similarity.stet |
-| Looking further keeps every comparison that the car had, with its place, its sums and its strike. Just the added ones count as further away. That their rows say so is only tested. | presses.stet, appraisals.stet |
-| Looking further, or stopping, changes no other car's choice or estimate. Before it and after stopping, a car has step 1's comparisons alone, and their estimate. | presses.stet, looked_further.stet, similarity.stet |
-| A car can look further just when it has fewer than 5 comparisons within the usual limits, struck or not. With 5, the choice changes nothing. That the button follows this is only tested. | presses.stet |
-| A left-out listing is among no car's comparisons, and every estimate is what it would be if that listing didn't exist. With nothing left out, the comparisons are chosen from the whole market. | appraisals.stet, fairness.stet |
-| A listing is left out just while its remark is ticked or it's left out singly. Changing one remark or one listing leaves the other choices alone. "Bring all back" is only tested. | left_out.stet |
-| The listings passed over are just the left-out ones that would be comparisons were each alone brought back, closest first. With none passed over, a car's comparisons are those it has with nothing left out. Both need the listings' ids to differ. | passing_over.stet, appraisals.stet |
-| No listing counts twice among a car's comparisons, so long as the listings' ids differ. The page's 2,000 do. | similarity.stet, made_up.stet |
-| Each price is adjusted to the car that's being appraised, at the rates and with the rounding of step 2. It's the asking price plus the three adjustments. | comparisons.stet, appraisals.stet |
-| An adjustment never goes the wrong way, and the three together move a price by at most 40%, or 56% for one that's further away. | comparisons.stet |
-| The usual price is the average of the adjusted prices that count, rounded as in step 3. | appraisals.stet |
-| No price is called good or great unless a comparison that counts is dearer once adjusted, nor high or overpriced unless one is cheaper. | appraisals.stet |
-| A car gets a warning just when more than half of the prices that count are against its verdict, with the right counts and side. That its card shows it is only tested. | words.stet |
-| The gap is worded with the right dollars, percentage and side, and the verdicts begin at the percentages of step 4. Their names and colors are only tested. | verdicts.stet, words.stet |
-| The results have each listing that the filters allow once, and no other. A car is hidden just when it breaks a filter. | search.stet |
-| The models on offer are just the chosen bodies' and the chosen model, or all of them with no body chosen. | search.stet |
-| The results are in order, and ties keep the listings' order. By gap, those with no verdict come last, and shares are compared to a millionth. | search.stet |
-| Striking out or restoring a comparison leaves the other strikes alone, and every other car's estimate. | strikes.stet, presses.stet |
-| A comparison is struck just when its own car was struck out, whatever its row, and a strike on any other car doesn't count. That leaving out and bringing back don't touch the saved strikes is only tested. | appraisals.stet |
-| A press gives the price that was foretold for it, or no verdict if that was foretold. This supposes that no other tab changes the strikes or what's left out in between. Which car is foretold is only tested. | presses.stet, words.stet |
-| The price "before you struck out" is the one with no strikes and the same listings left out, and Restore all brings it back. | presses.stet, words.stet |
-| The check for a close call warns just when one more strike could change the verdict or take it away. Its wording, and that it's listed, are only tested. | cautions.stet |
-| By mileage, nudging leaves any two marks at least 16 pixels apart, across or up. Placing cars on whole pixels for it, how far they move, and that this clears a dot are only tested. | crowding.stet |
+| A car's own listing can't sway its estimate. Nor can a wreck sway a sound car's, or a sound car a wreck's. | fairness.stet |
+| The comparisons are exactly those of step 1, closest first, and a tie goes to the earlier listing. | similarity.stet |
+| No listing counts twice for one car. This needs the listings' ids to differ, and the page's 2,000 do. | similarity.stet, made_up.stet |
+
+| Prices and verdicts | Claims in site/src |
+|-|-|
+| Each comparison's price is adjusted for year, mileage and trim, as in step 2. | comparisons.stet, appraisals.stet |
+| An adjustment never goes the wrong way. Together they move a price by at most 40%, or 56% for a "Further away" row. | comparisons.stet |
+| The usual price is the average of the adjusted prices that aren't struck out, rounded as in step 3. | appraisals.stet |
+| There's a verdict if 5 or more comparisons aren't struck out, and none with fewer. | appraisals.stet |
+| The gap has the right dollars and percentage, above or below. The verdicts begin at the percentages of step 4. | verdicts.stet, words.stet |
+| A good or great price is below at least one of the adjusted prices that count. A high or overpriced one is above at least one. | appraisals.stet |
+| A car gets a warning, with the right counts, exactly when more than half of those prices are against its verdict. | words.stet |
+| A car gets a caution exactly when one more strike could change its verdict or take it away. Which comparison it names is only tested. | cautions.stet |
+
+| Searching and plotting | Claims in site/src |
+|-|-|
+| Filtering and sorting never alter an estimate. | search.stet |
+| The results have every listing that passes the filters, once, and no other. | search.stet |
+| The results are in the chosen order, and ties keep the listings' order. By gap, cars with no verdict come last. | search.stet |
+| The Model list has the chosen bodies' models and the chosen model. With no body chosen, it has them all. | search.stet |
+| By mileage, nudging puts the numbered dots and the car's diamond at least 16 pixels apart, across or up. The rings for asking prices aren't nudged, and can be hidden. Where the dots start, and how far they move, are only tested. | crowding.stet |
+
+| Striking out | Claims in site/src |
+|-|-|
+| Striking out or restoring a comparison changes no other strike, and no other car's estimate. | strikes.stet, presses.stet |
+| A strike stays with the listing that was struck, whichever row it moves to. | appraisals.stet |
+| Striking out or restoring gives the price that was foretold, or no verdict if that was foretold, unless another tab changes something in between. | presses.stet, words.stet |
+| The price "before you struck out" is what the present comparisons give with no strikes. "Restore all" brings it back. | presses.stet, words.stet |
+
+| Leaving out | Claims in site/src |
+|-|-|
+| A listing is left out exactly while its remark is ticked or it's left out singly. Changing one such choice leaves the others alone. | left_out.stet |
+| A left-out listing is among no car's comparisons, and every estimate is as though it weren't listed. With nothing left out, the whole market is used. | appraisals.stet, fairness.stet |
+| A car's "Left out" list has exactly the left-out listings that would be its comparisons if brought back alone, closest first. If that list is empty, leaving out hasn't changed its comparisons. This too needs the ids to differ. | passing_over.stet, appraisals.stet |
+
+That "Bring all back" clears every choice, and that leaving out and bringing back never change a
+saved strike, are only tested.
+
+| Looking further | Claims in site/src |
+|-|-|
+| A car can look further exactly when it has fewer than 5 comparisons within the usual limits, counting struck ones. With 5 or more, the choice changes nothing. | presses.stet |
+| It fills the table up to 8 rows with the closest other listings within 4 years and 60,000 miles, and widens no other rule. Only the added rows count as "Further away". | similarity.stet, appraisals.stet |
+| It keeps every comparison that the car had, with its place, its sums and its strike. | presses.stet |
+| Looking further, or stopping, changes no other car's choice or estimate. | presses.stet, looked_further.stet |
+| Until a buyer looks further, and once they stop, the estimate comes from step 1's comparisons alone. | presses.stet, similarity.stet |
 
 ## What's only tested
-
-The proofs stop at the values and phrases that the views are given. No claim covers what the page
-draws or saves, which car a control passes to the rules, or how `dollars` writes an amount.
 
 - Page tests read back the cards, pages, counts, sums and charts, and compare them with figures
   worked out separately from the raw listings. They also try reloads, two tabs, full or unreadable
@@ -178,9 +203,6 @@ draws or saves, which car a control passes to the rules, or how `dollars` writes
 - On a car's screen, a strike moves neither the plot nor the rows, the control that has the focus is
   in view, and the foretold price is for the car that the pointer or the keyboard came to last.
 - test/crash.py kills the browser three seconds after each kind of press, and finds the change kept.
-
-Nothing is proved never to panic. Indexes, sums and ranges that the compiler couldn't prove safe are
-checked as the page runs.
 
 ## The code
 
