@@ -115,3 +115,17 @@ test "with no verdict, the cheapest car tells of looking further, and its card d
   expect linked_ids(tab, ".car")[0] == 755
   expect tab.count(css(".car"), showing: "you looked further") == 0
 }
+
+test "on a dense screen, a click between two of the page's pixels opens the callout's car" {
+  set_time_limit(120s)
+  tab = open_tab("/")
+
+  // A test's window has no scroll bar, so this is 1280 less the room for one.
+  tab.resize(1265, 800, pixel_ratio: 2.0)
+  tab.point_at(css("html"), 516.5, 289.5)
+  expect tab.texts(css(".callout b")) == ["2019 Kessa Finch, $9,450"]
+  tab.pointer_down()
+  tab.pointer_up()
+  expect tab.address() == "/cars/1314"
+  expect tab.texts(css("#usual, .outcome .verdict")) == ["$9,606", "Fair price"]
+}
