@@ -1,4 +1,5 @@
 // The figures here were worked out from the raw listings, apart from the page's code.
+import random
 import test_tabs { css, open_tab }
 import ./helpers { linked_ids, open_further, toggle_remarks }
 
@@ -128,4 +129,40 @@ test "on a dense screen, a click between two of the page's pixels opens the call
   tab.pointer_up()
   expect tab.address() == "/cars/1314"
   expect tab.texts(css("#usual, .outcome .verdict")) == ["$9,606", "Fair price"]
+}
+
+// Places spread over the thick of the dots, in the chart's own percentages.
+fn among_the_dots(count: Int) -> List<(F64, F64)> {
+  var rng = random.new(1)
+  List.filled_by(count, _ => (10.0 + 35.0 * rng.float(), 25.0 + 30.0 * rng.float()))
+}
+
+test "at any density or zoom, a click opens the car that the callout names" {
+  set_time_limit(240s)
+  tab = open_tab("/")
+  (width, pixel_ratio) = each((1280, 1.0), (1280, 1.5), (1280, 2.0), (1163, 1.1), (390, 3.0))
+  tab.resize(width, 800, pixel_ratio: pixel_ratio)
+  for (x, y) in among_the_dots(12) {
+    tab.point_at(scatter, x, y)
+    named = tab.texts(css(".callout p > *"))
+    tab.pointer_down()
+    tab.pointer_up()
+    expect named[0] == tab.texts(css("h1, #asking")).join(", ")
+    expect tab.texts(css("#gap")) == [named[1].replace("usual", "the usual price")]
+    tab.back()
+  }
+}
+
+test "a tap opens the nearest dot's car, even while the mouse has another's callout showing" {
+  set_time_limit(120s)
+  tab = open_tab("/")
+  tab.resize(1280, 800, pixel_ratio: each(1.0, 2.0))
+  if each(false, true) {
+    tab.point_at(scatter, 30.0, 40.0)
+    expect tab.count(css(".callout")) == 1
+  }
+
+  tab.finger_down(scatter, 15.3, 7.2)
+  tab.finger_up()
+  expect tab.address() == "/cars/1069"
 }
