@@ -111,6 +111,7 @@ cost more"). An equal price is on neither side. The warning changes no verdict a
 - "Furthest below usual", "Cheapest" and the chart's callout add "you struck out N" for a car with
   strikes, then "you left out N" for one with listings passed over, and last "you looked further"
   for one with a "Further away" row. So does a card that has a verdict.
+- While the chart's callout shows, a click opens the car that it names. A tap opens the nearest dot's.
 - A plot's dots may partly overlap, and a wide screen gets a phone's nudges.
 - The labels across a chart never touch. Where there's no room, a year with few cars loses its
   label, and so does every second price or mileage. Each year that's shown is under its own cars.

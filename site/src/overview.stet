@@ -47,8 +47,11 @@ view Scatter(cloud: Cloud) {
   var pointer: Pixel? = none
   live pointed = if @pointer is some(pixel) { cloud.near(pixel) } else { none }
 
+  // A click's place is rounded to a whole pixel, which may be nearer to another dot. So it only
+  // counts where there's no callout to go by, as for a finger.
   fn open(event: PointerEvent) {
-    point = cloud.near(pixel_of(event)) else return
+    named = if event.touch { none } else { @pointed }
+    point = named else cloud.near(pixel_of(event)) else return
     router.push(router.with_current_query("/cars/{point.car.id}"))
   }
 
