@@ -1,0 +1,46 @@
+// test/double_press.py tries every way to open a car, with pauses between the halves.
+import test_tabs { BrowserTab, css, open_tab, wait }
+
+with test_tabs
+
+// A test's window has no scroll bar, so this is 1280 by 800 less the room for one.
+fn open_laptop(address: Str) -> BrowserTab {
+  tab = open_tab(address)
+  tab.resize(1265, 800)
+  tab
+}
+
+test "a double click on a row's link opens its car, and one Back returns" {
+  set_time_limit(120s)
+  tab = open_laptop("/cars/1069")
+  tab.double_click("2021 · 76,478 mi")
+  expect tab.address() == "/cars/273" and tab.texts(css("#asking, #usual")) == ["$8,650", "$10,151"]
+  expect tab.count(css(".struck, .reason")) == 0
+  tab.back()
+  expect tab.address() == "/cars/1069"
+  wait(1s)
+  tab.double_click("2021 · 76,262 mi")
+  expect tab.address() == "/cars/676"
+}
+
+test "two clicks in one place, a second apart, act twice" {
+  set_time_limit(120s)
+  tab = open_laptop("/cars/1069")
+  tab.hover("2021 · 76,478 mi")
+  for address in ["/cars/273", "/cars/676"] {
+    tab.pointer_down()
+    tab.pointer_up()
+    expect tab.address() == address
+    wait(1s)
+  }
+}
+
+test "a double click on a card opens its car, and one Back returns" {
+  set_time_limit(120s)
+  tab = open_laptop("/")
+  tab.point_at(css("html"), 600.0, 535.0)
+  tab.double_click(css("html"))
+  expect tab.address() == "/cars/1069" and tab.texts(css("#asking")) == ["$7,300"]
+  tab.back()
+  expect tab.address() == "/"
+}
