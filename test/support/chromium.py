@@ -81,13 +81,18 @@ class Chromium:
         return json.loads(message)
 
     def evaluate(self, script):
-        reply = self.call("Runtime.evaluate", expression=script, returnByValue=True)
+        reply = self.call("Runtime.evaluate", expression=script, returnByValue=True, awaitPromise=True)
         assert "exceptionDetails" not in reply, reply
         return reply["result"].get("value")
 
     def open_car(self, car):
         self.call("Page.navigate", url=f"{self.site}/cars/{car}")
         self.expect_texts("tbody tr:first-child .index", ["1"])
+
+    def visit(self, address):
+        self.evaluate("document.body.replaceChildren()")
+        self.call("Page.navigate", url=self.site + address)
+        self.wait_until("!!document.querySelector('h1')")
 
     def resize(self, width, height):
         size = {"width": width, "height": height, "deviceScaleFactor": 1, "mobile": False}
@@ -98,6 +103,15 @@ class Chromium:
             "[...document.querySelectorAll('button, label')]"
             f".find(it => (it.ariaLabel ?? it.textContent) == {json.dumps(label)}).click()"
         )
+
+    def wait_until(self, condition):
+        deadline = time.monotonic() + 30
+        while not self.evaluate(condition):
+            assert time.monotonic() < deadline, f"It never came true that {condition}"
+            time.sleep(0.02)
+
+    def wait_for_drawing(self):
+        self.evaluate("new Promise(done => requestAnimationFrame(() => requestAnimationFrame(done)))")
 
     def expect_texts(self, selector, wanted):
         script = f"[...document.querySelectorAll({json.dumps(selector)})].map(it => it.textContent)"
