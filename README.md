@@ -116,6 +116,13 @@ cost more"). An equal price is on neither side. The warning changes no verdict a
 - The labels across a chart never touch. Where there's no room, a year with few cars loses its
   label, and so does every second price or mileage. Each year that's shown is under its own cars.
 
+## Double clicks
+
+- A double click or tap on a link, or on anything else that leads to another screen, acts once. Its
+  second half presses nothing, selects nothing and leaves the focus alone, and one Back returns.
+- The browser says which clicks are a pair. Two taps are also a pair if they're within half a second
+  and 30 pixels of each other. Any other press acts, however soon it comes.
+
 ## The rules, and what's proved
 
 These rules are proved for any listings, filters and strikes, whatever is left out and whether or not

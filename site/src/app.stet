@@ -21,7 +21,7 @@ pub view Layout(children: view()) {
   </header>
   if @is_choosing { <YourComparisons on.close={@is_choosing = false}/> }
   if @is_explaining { <Method on.close={@is_explaining = false}/> }
-  <div on.mousedown={double_clicks.keep_focus(event)}>
+  <div on.mount={double_clicks.drop_after_leaving()} on.mousedown={double_clicks.keep_focus(event)}>
     <main class="page">children()</main>
     <footer class="page">"Every car, make and price here is made up. Nothing is for sale."</footer>
   </div>

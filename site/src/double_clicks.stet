@@ -1,7 +1,60 @@
-// When a double click's first half removes its row, the focus is given to a control nearby. The
-// second half lands on whatever has moved under the pointer, and mustn't take the focus away again.
+// The second half of a double click lands on whatever the first half has put under the pointer.
+import browser
+import router
 
-// A double click on words still selects them, since its first half leaves no control focused.
+// Not every browser counts taps, so two that are this close are taken for a pair too.
+const pair_ms = 500.0
+const pair_pixels = 30.0
+
+data Tap { x: F64, y: F64, ms: F64 }
+data Press { tap: Tap?, screen: List<Text>, is_on_link: Bool }
+
+// These two are about the present press. `tap` is none unless it's a finger's.
+var tap: Tap? = none
+var is_stray = false
+
+var first_half: Press? = none
+
+// After a press that leads to another screen, the rest of a double click or tap does nothing: it
+// presses nothing, selects nothing and leaves the focus alone.
+pub fn drop_after_leaving() {
+  window.on_pointerdown(event => @tap = tap_of(event), capture: true)
+  window.on_mousedown(event => note_press(event), capture: true)
+
+  // A click that's made by a key has a count of 0.
+  window.on_click(event => if @is_stray and event.detail > 0 { drop(event) }, capture: true)
+}
+
+fn tap_of(event: browser.PointerEvent) -> Tap? {
+  if event.pointer_type != "touch" { return none }
+  Tap { x: event.client_x, y: event.client_y, ms: event.time_stamp }
+}
+
+fn note_press(event: MouseEvent) {
+  if @first_half is some(first) and (event.detail > 1 or are_a_pair(first.tap, @tap)) {
+    // A link counts even if the screen stays, as one in "Your comparisons" may lead to this car.
+    @is_stray = first.is_on_link or first.screen != router.segments()
+    if @is_stray { drop(event) }
+  } else {
+    is_on_link = event.target_element?.closest("a") is not none
+    @first_half = Press { tap: @tap, screen: router.segments(), is_on_link }
+    @is_stray = false
+  }
+}
+
+fn are_a_pair(first: Tap?, second: Tap?) -> Bool {
+  (some(a), some(b)) = (first, second) else return false
+  b.ms - a.ms < pair_ms and (b.x - a.x).hypot(b.y - a.y) < pair_pixels
+}
+
+fn drop(event: MouseEvent) {
+  event.prevent_default()
+  event.stop_immediate_propagation()
+}
+
+// When a first half removes its row, the focus is given to a control nearby, and the second half
+// mustn't take it away again. A double click on words still selects them, since its first half
+// leaves no control focused.
 pub fn keep_focus(event: PointerEvent) {
   if event.click_count > 1 and not Window.find(":is(a, button):focus", "").is_empty() {
     event.prevent_default()

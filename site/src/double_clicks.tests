@@ -44,3 +44,25 @@ test "a double click on a card opens its car, and one Back returns" {
   tab.back()
   expect tab.address() == "/"
 }
+
+test "after a double click, the next press acts at once, by key, mouse or finger" {
+  set_time_limit(120s)
+  tab = open_laptop("/cars/1069")
+  tab.double_click("2021 · 76,478 mi")
+  tab.press_in("Strike out car 1", "enter")
+  tab.click("Strike out car 2")
+  expect tab.texts(css(".struck .index")) == ["1", "2"]
+  tab.tap("2021 · 76,262 mi")
+  tab.tap("Strike out car 3")
+  expect tab.address() == "/cars/676" and tab.texts(css(".struck .index")) == ["3"]
+}
+
+test "two taps in one place, a second apart, act twice" {
+  set_time_limit(120s)
+  tab = open_laptop("/cars/1069")
+  for address in ["/cars/273", "/cars/676"] {
+    tab.tap(css("tbody tr:first-child a"))
+    expect tab.address() == address
+    wait(1s)
+  }
+}
