@@ -50,3 +50,70 @@ test "a tap or a click on a slider's track sets it" {
   if each(true, false) { tab.tap("Budget") } else { tab.click("Budget") }
   expect tab.address() == "/?budget=31000" and tab.value("Budget") == "31000"
 }
+
+// The search, and all that the sliders show of it.
+fn search_shown(tab: BrowserTab) -> List<Text> {
+  [tab.address(), "{tab.count(css(".within"))} bars"]
+    + tab.texts(css(".wording, #result-count"))
+    + ["Budget", "Age", "Mileage"].map(it => tab.value(it))
+}
+
+test "no swipe that scrolls changes the search, even for a moment, wherever it begins" {
+  set_time_limit(240s)
+
+  // These limits are between the sliders' stops, and any change of filter would lose the page.
+  tab = open_filters_on_phone("/?budget=20500&miles=95000&page=2")
+  before = search_shown(tab)
+  target = each("Budget", "Age", "Mileage", "SUV", "Model")
+
+  // The second begins on the edge of Budget's thumb, and the last on Age's thumb.
+  swipes = [(0.1, 0.0, -90.0), (0.355, 0.0, 60.0), (0.6, 50.0, -70.0), (0.98, -30.0, 80.0)]
+  for (share, across, down) in swipes {
+    scrolled = scrolled_by(tab)
+    (x, y) = touch(tab, target, share)
+    expect tab.address() == before[0]
+    tab.finger_move(target, x + across, y + down)
+    tab.finger_up()
+    expect scrolled_by(tab) != scrolled and search_shown(tab) == before
+  }
+}
+
+test "after a swipe, the slider still answers a tap in that place, the mouse and the keys" {
+  set_time_limit(120s)
+  tab = open_filters_on_phone("/?budget=10000")
+  (x, y) = touch(tab, "Budget", 0.5)
+  tab.finger_move("Budget", x, y - 100.0)
+  tab.finger_up()
+  match each("tap", "click", "key") {
+    "tap" => tab.tap("Budget")
+    "click" => tab.click("Budget")
+    else => for _ in 0..21 { tab.press_in("Budget", "right") }
+  }
+
+  expect tab.address() == "/?budget=31000" and tab.value("Budget") == "31000"
+}
+
+test "a swipe changes nothing if it wavers sideways first, or is as much across as up" {
+  set_time_limit(120s)
+  tab = open_filters_on_phone("/?budget=10000&page=2")
+  before = search_shown(tab)
+  (x, y) = touch(tab, "Budget", 0.5)
+  for (across, up) in each([(9.0, 0.0), (9.0, 120.0)], [(64.0, 64.0), (128.0, 128.0)]) {
+    tab.finger_move("Budget", x + across, y - up)
+  }
+
+  tab.finger_up()
+  expect scrolled_by(tab) > 0.0 and search_shown(tab) == before
+}
+
+test "the mouse moves a slider as soon as it's pressed, and drags it in any direction" {
+  set_time_limit(120s)
+  tab = open_filters_on_phone("/?budget=10000")
+  box = tab.bounding_box("Budget")
+  tab.hover("Budget")
+  tab.pointer_down()
+  expect tab.address() == "/?budget=31000"
+  tab.point_at("Budget", box.width - 1.0, -200.0)
+  expect tab.address() == "/"
+  tab.pointer_up()
+}
