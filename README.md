@@ -105,6 +105,8 @@ cost more"). An equal price is on neither side. The warning changes no verdict a
 ## The filters and the charts
 
 - The budget goes to $60,000 in steps of $1,000, and then to Any.
+- A swipe that scrolls changes no filter, even if it begins on a slider. A finger sets a slider once
+  it moves sideways, or when it's lifted from a tap on the track.
 - A negative budget, age or mileage in the address counts as Any. Zero is a limit.
 - With bodies chosen, the Model list offers Any and their models alone. A model that's already
   chosen stays chosen and listed, so that the buyer sees why nothing is found.

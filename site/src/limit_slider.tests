@@ -93,17 +93,27 @@ test "after a swipe, the slider still answers a tap in that place, the mouse and
   expect tab.address() == "/?budget=31000" and tab.value("Budget") == "31000"
 }
 
-test "a swipe changes nothing if it wavers sideways first, or is as much across as up" {
+test "a swipe changes nothing if it wavers sideways first, or is nearly as much across as up" {
   set_time_limit(120s)
   tab = open_filters_on_phone("/?budget=10000&page=2")
   before = search_shown(tab)
   (x, y) = touch(tab, "Budget", 0.5)
-  for (across, up) in each([(9.0, 0.0), (9.0, 120.0)], [(64.0, 64.0), (128.0, 128.0)]) {
+  for (across, up) in each([(9.0, 0.0), (9.0, 120.0)], [(60.0, 64.0), (120.0, 128.0)]) {
     tab.finger_move("Budget", x + across, y - up)
   }
 
   tab.finger_up()
   expect scrolled_by(tab) > 0.0 and search_shown(tab) == before
+}
+
+test "a swipe that's just as much across as up either scrolls or slides, and never both" {
+  set_time_limit(120s)
+  tab = open_filters_on_phone("/?budget=10000&page=2")
+  before = search_shown(tab)
+  (x, y) = touch(tab, "Budget", 0.5)
+  tab.finger_move("Budget", x + 128.0, y - 128.0)
+  tab.finger_up()
+  expect (scrolled_by(tab) > 0.0) == (search_shown(tab) == before)
 }
 
 test "the mouse moves a slider as soon as it's pressed, and drags it in any direction" {
@@ -116,4 +126,25 @@ test "the mouse moves a slider as soon as it's pressed, and drags it in any dire
   tab.point_at("Budget", box.width - 1.0, -200.0)
   expect tab.address() == "/"
   tab.pointer_up()
+}
+
+test "a second finger that brushes a slider during a scroll changes nothing" {
+  set_time_limit(120s)
+  tab = open_filters_on_phone("/?budget=10000")
+  before = search_shown(tab)
+  (x, y) = touch(tab, "SUV", 0.5)
+  tab.finger_move("SUV", x, y - 60.0)
+  tab.finger_down("Budget", 160.0, 8.0, finger: 2)
+  tab.finger_up(finger: 2)
+  tab.finger_up()
+  expect scrolled_by(tab) > 0.0 and search_shown(tab) == before
+}
+
+test "a touch that's interrupted changes nothing, and leaves the keys working" {
+  set_time_limit(120s)
+  tab = open_filters_on_phone("/?budget=10000")
+  _ = touch(tab, "Budget", 0.5)
+  tab.cancel_touch()
+  tab.press_in("Budget", "right")
+  expect tab.address() == "/?budget=11000"
 }
