@@ -1,0 +1,123 @@
+#!/usr/bin/env python3
+"""In a high-contrast theme, light or dark, the marks show and the words can be read."""
+import json
+import tempfile
+
+from support.chromium import Chromium, serve_site
+
+# WCAG's least ratios of contrast, for a mark and for words.
+SHOWS = 3
+READABLE = 4.5
+
+# These measure pictures of the window, inside the page, which can decode them.
+MEASURES = """
+window.pictures = {}
+
+window.keep = async (name, png) => {
+  const bitmap = await createImageBitmap(new Blob([Uint8Array.from(atob(png), it => it.charCodeAt())]))
+  pictures[name] = new OffscreenCanvas(bitmap.width, bitmap.height).getContext('2d')
+  pictures[name].drawImage(bitmap, 0, 0)
+}
+
+window.luminances = (name, { x, y, width, height }) => {
+  const { data } = pictures[name].getImageData(x, y, Math.ceil(width), Math.ceil(height))
+  const linear = i => data[i] < 11 ? data[i] / 3294.6 : ((data[i] / 255 + 0.055) / 1.055) ** 2.4
+  return Array.from({ length: data.length / 4 }, (_, n) =>
+    0.2126 * linear(4 * n) + 0.7152 * linear(4 * n + 1) + 0.0722 * linear(4 * n + 2))
+}
+
+window.contrast = (a, b) => (Math.max(a, b) + 0.05) / (Math.min(a, b) + 0.05)
+
+// The highest score of any pixel in an element or just round it, by how it was before and after.
+window.highest = (element, score) => {
+  const { x, y, width, height } = element.getBoundingClientRect()
+  const box = { x: x - 4, y: y - 4, width: width + 8, height: height + 8 }
+  const after = luminances('after', box)
+  return luminances('before', box).reduce((most, it, i) => Math.max(most, score(it, after[i])), 1)
+}
+
+// A mark that has the page's own color doesn't show, even though it hides a bit of a grid line.
+window.ink = (shown, hidden) => shown == hidden ? 1 : contrast(shown, paper)
+
+// The contrast of some words with what's behind them, which is most of their box.
+window.legibility = node => {
+  const range = new Range()
+  range.selectNodeContents(node)
+  const found = luminances('before', range.getClientRects()[0]).sort((a, b) => a - b)
+  const behind = found[found.length >> 1]
+  return Math.max(contrast(behind, found[0]), contrast(behind, found.at(-1)))
+}
+"""
+
+HIDE = "it.style.visibility = it.style.visibility ? '' : 'hidden'"
+FLIP = "it.ariaPressed = it.ariaPressed != 'true'"
+
+
+def toggling(name):
+    return f"it.classList.toggle('{name}')"
+
+
+def take_picture(browser, name):
+    browser.evaluate("document.getAnimations().forEach(animation => animation.finish())")
+    png = browser.call("Page.captureScreenshot", optimizeForSpeed=True)["data"]
+    browser.evaluate(f"keep('{name}', '{png}')")
+
+
+def show(browser, address, scheme, labels=()):
+    features = {"forced-colors": "active", "prefers-color-scheme": scheme}
+    browser.call(
+        "Emulation.setEmulatedMedia",
+        features=[{"name": name, "value": value} for name, value in features.items()],
+    )
+    browser.visit(address)
+    for label in labels:
+        browser.click(label)
+    browser.wait_for_drawing()
+    browser.evaluate(MEASURES)
+    take_picture(browser, "before")
+    browser.evaluate("window.paper = luminances('before', { x: 1, y: 400, width: 1, height: 1 })[0]")
+
+
+def difference(browser, selector, toggle, score="contrast"):
+    """How strongly the page changes when `toggle` is run on each match. Running it again undoes it."""
+    matches = f"[...document.querySelectorAll({json.dumps(selector)})]"
+    assert browser.evaluate(f"{matches}.length"), f"Nothing matches {selector}"
+    browser.evaluate(f"{matches}.forEach(it => {toggle})")
+    take_picture(browser, "after")
+    browser.evaluate(f"{matches}.forEach(it => {toggle})")
+    return browser.evaluate(f"Math.max(...{matches}.map(it => highest(it, {score})))")
+
+
+def visibility(browser, selector):
+    return difference(browser, selector, HIDE, score="ink")
+
+
+site = serve_site()
+wrong = []
+with (
+    tempfile.TemporaryDirectory(ignore_cleanup_errors=True) as profile,
+    Chromium(site, profile) as browser,
+):
+    browser.resize(1280, 900)
+    for scheme in ["light", "dark"]:
+        show(browser, "/cars/1069", scheme, ["Restore all", "Strike out car 1"])
+        marks = [".mark.diamond", ".stem:not(.gap)", ".legend .diamond", ".legend .ring", ".legend .disc"]
+        for mark in marks:
+            if visibility(browser, mark) < SHOWS:
+                wrong.append(f"{scheme}: {mark} doesn't show")
+        if difference(browser, "[aria-label^='Strike car 1,']", FLIP) < SHOWS:
+            wrong.append(f"{scheme}: a struck dot looks like the others")
+
+        show(browser, "/?body=suv&budget=20000", scheme)
+        name = "[...document.querySelector('[aria-label=SUV]').childNodes].find(it => it.data == 'SUV')"
+        if browser.evaluate(f"legibility({name})") < READABLE:
+            wrong.append(f"{scheme}: SUV can't be read")
+        if difference(browser, "[aria-label=SUV]", FLIP) < SHOWS:
+            wrong.append(f"{scheme}: SUV doesn't look chosen")
+        for bars in [".bars .within", ".bars :not(.within)"]:
+            if visibility(browser, bars) < SHOWS:
+                wrong.append(f"{scheme}: {bars} doesn't show")
+        if difference(browser, ".bars span", toggling("within")) < SHOWS:
+            wrong.append(f"{scheme}: the bars within a limit look like the rest")
+
+assert not wrong, "\n".join(wrong)
