@@ -31,13 +31,13 @@ window.contrast = (a, b) => (Math.max(a, b) + 0.05) / (Math.min(a, b) + 0.05)
 // The highest score of any pixel in an element or just round it, by how it was before and after.
 window.highest = (element, score) => {
   const { x, y, width, height } = element.getBoundingClientRect()
-  const box = { x: x - 4, y: y - 4, width: width + 8, height: height + 8 }
+  const box = { x: x - 1, y: y - 1, width: width + 2, height: height + 2 }
   const after = luminances('after', box)
   return luminances('before', box).reduce((most, it, i) => Math.max(most, score(it, after[i])), 1)
 }
 
 // A mark that has the page's own color doesn't show, even though it hides a bit of a grid line.
-window.ink = (shown, hidden) => shown == hidden ? 1 : contrast(shown, paper)
+window.ink = (shown, hidden) => contrast(shown, paper) / contrast(hidden, paper)
 
 // The contrast of some words with what's behind them, which is most of their box.
 window.legibility = node => {
@@ -48,6 +48,28 @@ window.legibility = node => {
   return Math.max(contrast(behind, found[0]), contrast(behind, found.at(-1)))
 }
 """
+
+# A selector for each kind of mark, which is an element with no words that has a background.
+MARKS = """[...new Set([...document.querySelectorAll('body :not(svg *, input):empty')]
+  .filter(it => it.offsetWidth && it.offsetHeight && it.getBoundingClientRect().bottom < innerHeight)
+  .filter(it => !/^rgba.*, 0[)]$/.test(getComputedStyle(it).backgroundColor))
+  .map(it => `${it.tagName}${it.className ? `[class='${it.className}']` : ':not([class])'}:empty`))]"""
+
+# The words in the window that are too faint, apart from those that are dimmed on purpose.
+FAINT_WORDS = f"""[...(document.querySelector('dialog') ?? document.body).querySelectorAll('*')]
+  .filter(it => it.checkVisibility() && !it.closest(':disabled, option, .sr-only, .struck .index'))
+  .filter(it => it.getBoundingClientRect().bottom < innerHeight)
+  .flatMap(it => [...it.childNodes].filter(node => node instanceof Text && /\\w/.test(node.data)))
+  .filter(node => legibility(node) < {READABLE})
+  .map(node => node.data)"""
+
+# Each screen, with the presses that bring out its other states.
+SCREENS = [
+    ("/?body=suv&body=coupe&budget=20000&age=9", []),
+    ("/cars/49", ["Restore all", "Strike out car 2", "By year"]),
+    ("/cars/158", []),
+    ("/cars/158", ["Your comparisons"]),
+]
 
 HIDE = "it.style.visibility = it.style.visibility ? '' : 'hidden'"
 FLIP = "it.ariaPressed = it.ariaPressed != 'true'"
@@ -98,7 +120,7 @@ with (
     tempfile.TemporaryDirectory(ignore_cleanup_errors=True) as profile,
     Chromium(site, profile) as browser,
 ):
-    browser.resize(1280, 900)
+    browser.resize(1280, 1300)
     for scheme in ["light", "dark"]:
         show(browser, "/cars/1069", scheme, ["Restore all", "Strike out car 1"])
         marks = [".mark.diamond", ".stem:not(.gap)", ".legend .diamond", ".legend .ring", ".legend .disc"]
@@ -119,5 +141,23 @@ with (
                 wrong.append(f"{scheme}: {bars} doesn't show")
         if difference(browser, ".bars span", toggling("within")) < SHOWS:
             wrong.append(f"{scheme}: the bars within a limit look like the rest")
+
+        for address, labels in SCREENS:
+            show(browser, address, scheme, labels)
+            place = f"{scheme}, at {address}"
+            for words in browser.evaluate(FAINT_WORDS):
+                wrong.append(f"{place}: {words} can't be read")
+            if "Your comparisons" in labels:
+                continue
+            for mark in browser.evaluate(MARKS):
+                if visibility(browser, mark) < SHOWS:
+                    wrong.append(f"{place}: {mark} doesn't show")
+
+        # The pointer marks a comparison in both the plot and the table.
+        show(browser, "/cars/158", scheme)
+        if difference(browser, ".mark.disc", toggling("pointed")) < SHOWS:
+            wrong.append(f"{scheme}: the dot that's pointed at isn't marked")
+        if difference(browser, "tr .index", "it.closest('tr').classList.toggle('pointed')") < SHOWS:
+            wrong.append(f"{scheme}: the row that's pointed at isn't marked")
 
 assert not wrong, "\n".join(wrong)
