@@ -117,6 +117,8 @@ cost more"). An equal price is on neither side. The warning changes no verdict a
 - A plot's dots may partly overlap, and a wide screen gets a phone's nudges.
 - The labels across a chart never touch. Where there's no room, a year with few cars loses its
   label, and so does every second price or mileage. Each year that's shown is under its own cars.
+- In a high-contrast theme, a car's plot, the chosen bodies and the sliders' bars take the theme's
+  colors. A struck dot is hollow, and the bars past a limit are fainter.
 
 ## Double clicks
 

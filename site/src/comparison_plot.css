@@ -52,3 +52,18 @@ section .plot { height: clamp(16rem, 40vh, 24rem); margin-right: 2.3rem }
 @media (prefers-reduced-motion: no-preference) {
   .mark, .stem, .tether, .usual-line { transition: left 0.35s, margin-left 0.35s, bottom 0.35s, width 0.35s, height 0.35s }
 }
+
+/* A high-contrast theme would drop the marks' backgrounds, so they're drawn in its own colors. */
+@media (forced-colors: active) {
+  .legend i, .mark, .stem, .tether {
+    --tone: Highlight;
+    --highlight: Highlight;
+    --foreground: CanvasText;
+    --muted-foreground: CanvasText;
+    --panel: Canvas;
+    forced-color-adjust: none;
+    outline-color: CanvasText;
+  }
+
+  .stem.gap { opacity: 1 }
+}

@@ -36,6 +36,10 @@ section :global(:is(td, th):first-child) { text-align: start }
   font-weight: 700;
 }
 
+@media (forced-colors: active) {
+  .index { --highlight: Highlight; --foreground: CanvasText; --panel: Canvas; forced-color-adjust: none }
+}
+
 /* On a phone, each car's sum goes on a line of its own, under the car. */
 @media (width < 46rem) {
   section { padding-inline: 0.75rem }

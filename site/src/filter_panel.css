@@ -27,6 +27,10 @@ header { display: flex; align-items: center; justify-content: space-between }
   background: color-mix(in srgb, var(--below) 10%, var(--panel));
 }
 
+@media (forced-colors: active) {
+  .bodies [aria-pressed="true"] { --below: Highlight; --muted-foreground: HighlightText; background: Highlight; color: HighlightText }
+}
+
 label { display: flex; align-items: center; justify-content: space-between; font-size: 0.9rem; font-weight: 700 }
 select { width: auto; font-weight: 400 }
 
