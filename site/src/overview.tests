@@ -166,3 +166,16 @@ test "a tap opens the nearest dot's car, even while the mouse has another's call
   tab.finger_up()
   expect tab.address() == "/cars/1069"
 }
+
+test "in a narrow window, all of the callout can be read, and the page doesn't scroll sideways" {
+  set_time_limit(120s)
+  tab = open_tab("/?budget=8000&age=6&model=pip&damage=hide")
+
+  // This is 320 less the room for a scroll bar.
+  tab.resize(305, 800)
+  tab.point_at(scatter, 50.0, 8.0)
+  expect tab.texts(css(".callout p > *")) == ["2021 Arlo Pip, $7,300", "$2,394 (25%) below usual"]
+  box = tab.bounding_box(css(".callout p"))
+  expect box.x >= 0.0 and box.x + box.width <= 305.0
+  expect not tab.overflows_horizontally(css("html, .callout p"))
+}
