@@ -114,6 +114,8 @@ cost more"). An equal price is on neither side. The warning changes no verdict a
   strikes, then "you left out N" for one with listings passed over, and last "you looked further"
   for one with a "Further away" row. So does a card that has a verdict.
 - While the chart's callout shows, a click opens the car that it names. A tap opens the nearest dot's.
+- The callout stays inside the window's width, from 320 pixels up. It's beside its dot, or over or
+  under it where the chart is narrow.
 - A plot's dots may partly overlap, and a wide screen gets a phone's nudges.
 - The labels across a chart never touch. Where there's no room, a year with few cars loses its
   label, and so does every second price or mileage. Each year that's shown is under its own cars.

@@ -1,8 +1,8 @@
-.overview { display: flex; flex-wrap: wrap; gap: 0.5rem 1.5rem; padding: 0.8rem 1rem }
+.overview { display: flex; flex-wrap: wrap; gap: 0.5rem 1.5rem; padding: 0.8rem 1rem; container-type: inline-size }
 
-figure { flex: 99 1 24rem }
+figure { --axis: 4rem; flex: 99 1 24rem }
 figcaption { margin: 0; color: var(--muted-foreground); font-size: 0.82rem }
-figure .scatter { height: 9.5rem; margin-left: 4rem }
+figure .scatter { height: 9.5rem; margin-left: var(--axis) }
 
 svg { position: absolute; inset: 0; width: 100%; height: 100% }
 svg.pointing { cursor: pointer }
@@ -33,6 +33,20 @@ path { stroke: var(--tone); stroke-width: 4.5; stroke-linecap: round; vector-eff
 }
 
 .callout .leftward { left: auto; right: 1rem }
+
+/* With no room beside its dot, a callout goes over or under it. It's as far across the figure as the
+   dot is across the chart, so at either end it lines up with the figure's edge. */
+@container (width < 36rem) {
+  .callout p, .callout .leftward {
+    inset: auto auto 1rem calc(50% - var(--axis) * (1 - var(--across)));
+    width: max-content;
+    max-width: 100cqw;
+    translate: calc(-100% * var(--across));
+    white-space: normal;
+  }
+
+  .callout .downward { top: 1rem; bottom: auto }
+}
 
 .picks { display: flex; flex: 1 1 15.5rem; flex-wrap: wrap; gap: 0.5rem }
 

@@ -95,7 +95,11 @@ fn gap_label(per_mille_below: Int) -> Text {
 
 view Callout(point: Point) {
   <div class="callout" style.left="{point.left}%" style.bottom="{point.bottom}%">
-    <p class.leftward={point.left > 50.0}>
+    <p
+      class.leftward={point.left > 50.0}
+      class.downward={point.bottom > 50.0}
+      style.--across="{point.left / 100.0}"
+    >
       <b>"{point.car.title()}, {words.dollars(point.car.price)}"</b>
       <span>"{words.gap(point.estimate)} usual"</span>
       for note in point.changes { <span>{note}</span> }
