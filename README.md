@@ -88,9 +88,8 @@ cost more"). An equal price is on neither side. The warning changes no verdict a
   further" button above its table. That fills the table up to 8 rows with the closest other listings
   of the same model, within 4 years and 60,000 miles, inclusive. They follow the usual rows, closest
   first, with closeness and ties as in step 1. If there are none, it says "Nothing further was found."
-- **Only the years and the miles are widened.** The ticket says that any listing of the model will
-  do, but the brief says that cars with serious damage are compared only with each other, and that
-  still holds. Nor is a car its own comparison, and a listing that's left out stays out.
+- **Only the years and the miles are widened.** Cars with serious damage are still compared only with
+  each other. Nor is a car its own comparison, and a listing that's left out stays out.
 - Each new row is marked "Further away", and is adjusted, plotted, averaged, struck out and left out
   like any other. Its price may move by up to 56%. A verdict still needs 5, and counts in the ranking.
 - With any such row, a verdict comes with "This is a rough estimate, since you looked further."
@@ -128,6 +127,11 @@ cost more"). An equal price is on neither side. The warning changes no verdict a
   second half presses nothing, selects nothing and leaves the focus alone, and one Back returns.
 - The browser says which clicks are a pair. Two taps are also a pair if they're within half a second
   and 30 pixels of each other. Any other press acts, however soon it comes.
+
+## Known limits
+
+- With the browser's text set to "Large" or more on a laptop, the "Strike out" buttons are cut off.
+- In a window 320 pixels wide with a scroll bar, a strike can move the rows.
 
 ## The rules, and what's proved
 
@@ -214,8 +218,16 @@ saved strike, are only tested.
   Those are pixels at the usual size of text, and test/text_size.py tries four other sizes.
 - A chart's labels are measured in Chromium, for a sample of cars, searches and widths. A row's five
   sums are measured at seven widths, from 320 pixels up.
-- On a car's screen, a strike moves neither the plot nor the rows, the control that has the focus is
-  in view, and the foretold price is for the car that the pointer or the keyboard came to last.
+- On a car's screen, a strike moves neither the plot nor the rows, apart from the known limit above.
+  The control that has the focus is in view, and the foretold price is for the car that the pointer
+  or the keyboard came to last.
+- Clicks among the chart's dots open the callout's car, at five densities. test/double_press.py tries
+  each way to open a car, by mouse and by finger, and aims a second half at each kind of control.
+- Swipes that begin on each slider, straight or slanting, leave the search alone. The fingers are
+  Chromium's emulated ones, and no real phone was tried.
+- test/callouts.py measures every dot's callout at 320 and 390 pixels, and a sample in wider windows.
+- test/forced_colors.py measures the contrast of the marks and the words, in pictures of Chromium's
+  light and dark high-contrast themes.
 - test/crash.py kills the browser three seconds after each kind of press, and finds the change kept.
 
 ## The code
@@ -224,6 +236,8 @@ In site/src, the rules are in the files above, which have no vars or views. made
 listings from a fixed seed. A change there changes the tests' figures, and which cars people's saved
 strikes and other choices name. market.stet has the shared state, and app.stet frames the two
 screens, search_screen.stet and car_screen.stet. A view's styles and tests are beside it.
+double_clicks.stet is the only file that uses the browser's own API, to hear a press before the
+control under it does.
 
 The page uses Stet's look, icons, dialog and sheet, data table and pagination. It leaves these parts:
 
