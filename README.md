@@ -132,6 +132,9 @@ cost more"). An equal price is on neither side. The warning changes no verdict a
 
 - With the browser's text set to "Large" or more on a laptop, the "Strike out" buttons are cut off.
 - In a window 320 pixels wide with a scroll bar, a strike can move the rows.
+- A tap that only stops a coasting page sets a slider if it lands on one.
+- A two-finger swipe that begins on a slider may set it, and not scroll.
+- The page needs a window at least 20 rem wide. In a narrower one, a callout may spill its words.
 
 ## The rules, and what's proved
 
