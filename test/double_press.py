@@ -1,5 +1,5 @@
 #!/usr/bin/env python3
-"""A double click or tap that opens a car leaves the page just as a single one does."""
+"""A double click or tap that opens a car, or goes back, leaves the page just as a single one does."""
 import itertools
 import json
 import tempfile
@@ -89,6 +89,22 @@ def changed_by_second_half(hand, place, pause):
     return [part for part in once if once[part] != twice[part]]
 
 
+def after_going_back_twice(hand, pause):
+    """Opens a car from a search's second page, and presses "Back to results" twice."""
+    browser = hand.browser
+    browser.visit("/?body=suv")
+    browser.click("Next page")
+    browser.wait_until("!!document.querySelector('.car:first-child [href^=\"/cars/564?\"]')")
+    hand.press(*middle_of(browser, ".car"))
+    browser.wait_until("!!document.querySelector('.back')")
+    place = middle_of(browser, ".back")
+    hand.press(*place)
+    browser.wait_until("!!document.querySelector('.car')")
+    hand.press(*place, pause)
+    state = browser.evaluate(STATE)
+    return state["address"], state["selected"]
+
+
 site = serve_site()
 wrong = []
 
@@ -110,6 +126,9 @@ for name, width, pauses in [("click", 1280, [0.08, 0.15, 0.3, 0.8]), ("tap", 390
             browser.wait_until(f"!!document.querySelector({json.dumps(opener)})")
             if changed := changed_by_second_half(hand, middle_of(browser, opener), pause):
                 wrong.append(f"a double {name} on {opener} at {address} changed {changed}")
+
+        if (found := after_going_back_twice(hand, pauses[0])) != ("/?body=suv&page=2", ""):
+            wrong.append(f"a double {name} on Back to results left {found}")
 
         browser.resize(width, 2000)
         browser.open_car(1069)

@@ -113,3 +113,12 @@ test "each of a car's controls is in view when it has the focus, going down or b
 
   expect hidden == []
 }
+
+test "the tab's title names the screen" {
+  (address, title) = each(
+    ("/", "Used Cars Fairly Priced"),
+    ("/cars/541", "2016 Kessa Heron · Used Cars Fairly Priced"),
+    ("/cars/9999", "Not found · Used Cars Fairly Priced"),
+  )
+  expect open_tab(address).title() == title
+}

@@ -1,5 +1,6 @@
 // The figures here were worked out from the raw listings, apart from the page's code.
 import test_tabs { BrowserTab, css, open_blank_tab, open_tab }
+import ./helpers { toggle_remarks }
 
 with test_tabs
 
@@ -205,4 +206,47 @@ test "each verdict has its own name and color, on a car's card and on its screen
 
 test "a damaged car's own screen names its damage" {
   expect open_tab("/cars/49").texts(css(".about .danger")) == ["Flood damage"]
+}
+
+test "a car at exactly its usual price says so, on its screen and on its card" {
+  tab = open_tab("/cars/541")
+  expect tab.texts(css("#asking")) == ["$8,750"]
+  expect verdict(tab) == ["$8,750", "Fair price", "Exactly the usual price"]
+  tab.visit("/?model=heron&budget=8750&miles=130098")
+  expect tab.texts(css(".car:has(a[href^='/cars/541?']) .gap")) == ["Exactly the usual $8,750"]
+}
+
+test "a close call names the strike that changes the verdict, and a drawback is told of last" {
+  tab = open_tab("/cars/843")
+  expect tab.texts(css(".about .badge, #asking"))
+    == ["Cosmetic repair", "Needs a clutch", "$14,900"]
+  expect verdict(tab)[..2] == ["$16,974", "Great price"]
+  expect tab.texts(css("section:has(.caution) :is(h2, .caution)")) == [
+    "Worth knowing",
+    "11 of the 12 adjusted prices are above this car's.",
+    "It's a close call. Without car 3, it would be “Good price”.",
+    "The listing says “Needs a clutch”, which the estimate doesn't allow for.",
+  ]
+  tab.click("Strike out car 3")
+  expect verdict(tab)[..2] == ["$16,823", "Good price"]
+}
+
+test "the table sorts by asking price both ways, and the estimate stays" {
+  tab = open_tab("/cars/49")
+  for numbers in ["3 5 6 4 1 2", "2 1 4 6 5 3"] {
+    tab.click(css("th button", text: "Asking"))
+    expect tab.texts(css("td .index")).join(" ") == numbers and verdict(tab)[0] == "$10,692"
+  }
+}
+
+// Buyers' browsers hold these already, so renaming a field in the code mustn't change them.
+test "each kind of choice is saved in the form that earlier releases used" {
+  tab = open_tab("/cars/123")
+  tab.click("Look further")
+  tab.click("Strike out car 7")
+  tab.click("Leave out everywhere: car 5")
+  toggle_remarks(tab, [:must_sell])
+  expect tab.stored(:unsent, "strikes") == `{"pairs":[{"car":123,"other":732}]}`
+  expect tab.stored(:unsent, "left-out") == `{"remarks":["must_sell"],"singles":[1052]}`
+  expect tab.stored(:unsent, "looked-further") == `{"cars":[123]}`
 }

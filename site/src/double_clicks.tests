@@ -1,5 +1,6 @@
 // test/double_press.py tries every way to open a car, with pauses between the halves.
 import test_tabs { BrowserTab, css, open_tab, wait }
+import ./helpers { linked_ids }
 
 with test_tabs
 
@@ -65,4 +66,17 @@ test "two taps in one place, a second apart, act twice" {
     expect tab.address() == address
     wait(1s)
   }
+}
+
+// A page test can't read what's selected, so test/double_press.py checks that nothing is.
+test "a double click on Back to results returns to the page that the buyer had turned to" {
+  tab = open_laptop("/?body=suv")
+  tab.click("Next page")
+  expect tab.address() == "/?body=suv&page=2" and tab.is_focused(css("h2", text: "531 cars"))
+  expect linked_ids(tab, ".car")[0] == 564
+  expect tab.texts(css(".car:first-child :is(h3, .asking)")) == ["2022 Dunmore Ridge", "$23,500"]
+  tab.click(css(".car:first-child a"))
+  wait(1s)
+  tab.double_click("Back to results")
+  expect tab.address() == "/?body=suv&page=2"
 }

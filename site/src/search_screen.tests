@@ -1,5 +1,6 @@
 // The figures here were worked out from the raw listings, apart from the page's code.
 import test_tabs { css, open_tab }
+import ./helpers { linked_ids }
 import ./made_up
 
 with test_tabs
@@ -91,4 +92,26 @@ test "each order is offered by a name that says what comes first" {
     ("miles", "Fewest miles"),
   )
   expect tab.count(css("option[value={order}]", text: name)) == 1
+}
+
+test "the newest cars come first by age, and the least driven by mileage" {
+  tab = open_tab("/?sort=age")
+  expect linked_ids(tab, ".car")[..3] == [9, 46, 86]
+  expect tab.texts(css(".car h3"))[..3].all(title => title.starts_with("2026 "))
+  tab.visit("/?sort=miles")
+  expect linked_ids(tab, ".car")[..3] == [823, 630, 544]
+  expect tab.texts(css(".car .facts"))[..3].map(facts => facts.cut(' ').0)
+    == ["7,606", "7,684", "7,796"]
+}
+
+test "a search whose only car has no verdict has no chart and no picks" {
+  tab = open_tab("/?model=lampo&damage=only")
+  expect tab.texts(css("#result-count, .car :is(h3, .asking, .verdict, .gap)")) == [
+    "1 car",
+    "2020 Ventori Lampo",
+    "$18,900",
+    "No verdict",
+    "No similar cars listed. A verdict needs 5.",
+  ]
+  expect tab.count(css(".scatter, .pick")) == 0
 }
