@@ -1,13 +1,11 @@
 // The figures here were worked out from the raw listings, apart from the page's code.
-import test_tabs { BrowserTab, css, open_blank_tab, open_tab }
-import ./helpers { toggle_remarks }
+import test_tabs { css, open_blank_tab, open_tab }
+import ./helpers { card_of, only_car_1069, toggle_remarks, verdict }
 
 with test_tabs
 
-fn verdict(tab: BrowserTab) -> List<Text> { tab.texts(css("#usual, .outcome .verdict, #gap")) }
-
 test "an opened car has the estimate on its card, though its comparisons are all over budget" {
-  tab = open_tab("/?budget=8000&age=6&model=pip&damage=hide")
+  tab = open_tab(only_car_1069)
   tab.click("2021 Arlo Pip")
   expect tab.texts(css("h1, #asking")) == ["2021 Arlo Pip", "$7,300"]
   expect verdict(tab) == ["$9,694", "Great price", "$2,394 (25%) below the usual price"]
@@ -22,9 +20,8 @@ test "the market's first and last listings count on both screens, though the fil
     (33, "model=drover&budget=16000&miles=90046", "$16,779"),
   )
   tab = open_tab("/?{query}")
-  link = "a[href^='/cars/{id}?']"
-  expect tab.texts(css(".car:has({link}) .gap"))[0].ends_with("the usual {usual}")
-  tab.click(css(".car {link}"))
+  expect tab.texts(css("{card_of(id)} .gap"))[0].ends_with("the usual {usual}")
+  tab.click(css("{card_of(id)} a"))
   expect verdict(tab)[0] == usual
 }
 
@@ -198,9 +195,9 @@ test "each verdict has its own name and color, on a car's card and on its screen
     (74, "model=harvest&age=6&budget=9400", "No verdict", "none"),
   )
   tab = open_tab("/?{query}")
-  (link, badge) = ("a[href^='/cars/{id}?']", ".verdict[data-verdict={tone}]")
-  expect tab.texts(css(".car:has({link}) {badge}")) == [name]
-  tab.click(css(".car {link}"))
+  badge = ".verdict[data-verdict={tone}]"
+  expect tab.texts(css("{card_of(id)} {badge}")) == [name]
+  tab.click(css("{card_of(id)} a"))
   expect tab.texts(css(".outcome {badge}")) == [name]
 }
 
@@ -213,7 +210,7 @@ test "a car at exactly its usual price says so, on its screen and on its card" {
   expect tab.texts(css("#asking")) == ["$8,750"]
   expect verdict(tab) == ["$8,750", "Fair price", "Exactly the usual price"]
   tab.visit("/?model=heron&budget=8750&miles=130098")
-  expect tab.texts(css(".car:has(a[href^='/cars/541?']) .gap")) == ["Exactly the usual $8,750"]
+  expect tab.texts(css("{card_of(541)} .gap")) == ["Exactly the usual $8,750"]
 }
 
 test "a close call names the strike that changes the verdict, and a drawback is told of last" {

@@ -1,6 +1,5 @@
 import test_tabs { BrowserTab, css, open_tab }
-import ./helpers { middle }
-import ./made_up
+import ./helpers { middle, narrow_search }
 
 with test_tabs
 
@@ -70,8 +69,7 @@ test "a plot's labels never touch, and each year's is under that year's cars" (
 
 test "the overview's prices never touch, however narrow the search" (id: CarId, phone: PhoneWidth) {
   set_time_limit(120s)
-  car = made_up.listings()[id - 1]
-  tab = open_tab("/?model={car.model.name}&age={car.age()}&miles={car.miles}&budget={car.price}")
+  tab = open_tab(narrow_search(id))
   if tab.count(css(".scatter")) == 0 { return }
   for width in [320, Int(phone), 1024] {
     tab.resize(width, 800)

@@ -1,6 +1,6 @@
 // The figures here are the owner's, or were worked out from the raw listings.
 import test_tabs { BrowserTab, css, open_tab, wait }
-import ./helpers { bring_all_back, is_focus_in_view, linked_ids, open_further, search_for }
+import ./helpers { bring_all_back, is_focus_in_view, linked_ids, open_further, search_for, verdict }
 
 with test_tabs
 
@@ -8,8 +8,6 @@ const four_listed = "Only 4 similar cars listed. A verdict needs 5."
 const rough = "This is a rough estimate, since you looked further."
 
 fn rows(tab: BrowserTab) -> List<Int> { linked_ids(tab, "tbody tr") }
-
-fn verdict(tab: BrowserTab) -> List<Text> { tab.texts(css("#usual, .outcome .verdict, #gap")) }
 
 fn offered(tab: BrowserTab) -> List<Text> { tab.texts(css(".further-choice button")) }
 

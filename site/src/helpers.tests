@@ -2,6 +2,19 @@
 import test_tabs { BoundingBox, BrowserTab, css, open_tab }
 import ./cars { Remark }
 import ./made_up
+import ./verdicts { Verdict }
+
+// This search hides all of that car's comparisons too.
+pub const only_car_1069 = "/?budget=8000&age=6&model=pip&damage=hide"
+
+// The usual price, the verdict and the gap on a car's screen.
+pub fn verdict(tab: BrowserTab) -> List<Text> { tab.texts(css("#usual, .outcome .verdict, #gap")) }
+
+// How many dots the overview has for each verdict, from great to overpriced.
+pub fn dot_counts(tab: BrowserTab) -> List<Int> {
+  paths = Verdict.all.map(it => tab.attribute(css("path[data-verdict={it.name}]"), "d") else "")
+  paths.map(path => path.bytes.count(byte => byte == 'M'))
+}
 
 // Reads a percentage such as `left` from an element's style, to the nearest whole one.
 pub fn percent_of(tab: BrowserTab, selector: Str, property: Str) -> Int {
@@ -33,11 +46,19 @@ pub fn bring_all_back(tab: BrowserTab) {
   tab.click("Done")
 }
 
+// The address of a search whose limits only just let this car in.
+pub fn narrow_search(id: Int) -> Text {
+  car = made_up.listings()[id - 1]
+  "/?model={car.model.name}&age={car.age()}&miles={car.miles}&budget={car.price}"
+}
+
+// A selector for a car's card, in a search that has a query.
+pub fn card_of(id: Int) -> Text { ".car:has(a[href^='/cars/{id}?'])" }
+
 // Searches for a car, and returns a selector for its card.
 pub fn search_for(tab: BrowserTab, id: Int) -> Text {
-  car = made_up.listings()[id - 1]
-  tab.visit("/?model={car.model.name}&age={car.age()}&miles={car.miles}&budget={car.price}")
-  ".car:has(a[href^='/cars/{id}?'])"
+  tab.visit(narrow_search(id))
+  card_of(id)
 }
 
 // Opens a tab in which these listings have been left out singly.

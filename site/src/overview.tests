@@ -1,7 +1,7 @@
 // The figures here were worked out from the raw listings, apart from the page's code.
 import random
 import test_tabs { css, open_tab }
-import ./helpers { linked_ids, open_further, toggle_remarks }
+import ./helpers { dot_counts, linked_ids, only_car_1069, open_further, toggle_remarks }
 
 with test_tabs
 
@@ -19,14 +19,12 @@ test "no car is picked as below usual when none is" {
 }
 
 test "every car with a verdict has a dot in that verdict's color" {
-  tab = open_tab("/")
-  paths = Verdict.all.map(it => tab.attribute(css("path[data-verdict={it.name}]"), "d") else "")
-  expect paths.map(path => path.bytes.count(byte => byte == 'M')) == [142, 410, 784, 381, 187]
+  expect dot_counts(open_tab("/")) == [142, 410, 784, 381, 187]
 }
 
 test "pointing at a dot names its car, and pressing opens it" {
-  // This finds one car, which is 24.6% below usual on an axis from 12.9% above to 27.5% below.
-  tab = open_tab("/?budget=8000&age=6&model=pip&damage=hide")
+  // This car is 24.6% below usual on an axis from 12.9% above to 27.5% below.
+  tab = open_tab(only_car_1069)
   expect tab.attribute(css("path[data-verdict=great]"), "d") == "M50.00 7.18h0"
   expect tab.texts(css(".y-tick")) == ["10% above", "Usual", "10% below", "20% below"]
   tab.point_at(scatter, 20.0, 80.0)
@@ -76,9 +74,7 @@ test "the cheapest car tells of its strikes, even with no verdict" {
 
 test "the picks and the callout tell of listings passed over, after any strikes" {
   set_time_limit(120s)
-
-  // This finds only car 1069.
-  tab = open_tab("/?budget=8000&age=6&model=pip&damage=hide")
+  tab = open_tab(only_car_1069)
   toggle_remarks(tab, [:must_sell])
   tab.point_at(scatter, 50.0, 8.0)
   expect tab.texts(css(".callout span")) == ["$2,620 (26%) below usual", "you left out 2"]
@@ -169,7 +165,7 @@ test "a tap opens the nearest dot's car, even while the mouse has another's call
 
 test "in a narrow window, all of the callout can be read, and the page doesn't scroll sideways" {
   set_time_limit(120s)
-  tab = open_tab("/?budget=8000&age=6&model=pip&damage=hide")
+  tab = open_tab(only_car_1069)
 
   // This is 320 less the room for a scroll bar.
   tab.resize(305, 800)

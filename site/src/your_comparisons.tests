@@ -1,7 +1,8 @@
 // The figures here are the owner's.
 import test_tabs { BrowserTab, css, open_tab, wait }
-import ./helpers { bring_all_back, is_in_view, linked_ids, open_without, toggle_remarks }
-import ./verdicts { Verdict }
+import ./helpers {
+  bring_all_back, card_of, dot_counts, is_in_view, linked_ids, open_without, toggle_remarks,
+}
 
 with test_tabs
 
@@ -35,15 +36,14 @@ test "ticking a remark changes the ranking and the overview at once, and hides n
     expect gap.size == 1 and gap[0].ends_with("the usual {price}")
   }
 
-  paths = Verdict.all.map(it => tab.attribute(css("path[data-verdict={it.name}]"), "d") else "")
-  expect paths.sum(path => path.bytes.count(byte => byte == 'M')) == 2000 - 99
+  expect dot_counts(tab).sum() == 2000 - 99
 }
 
 test "a ticked remark outlasts a budget, Reset and a reload, and counts in a second tab" {
   set_time_limit(120s)
   tab = open_tab("/?model=osprey&age=8&miles=94569&budget=13000")
   toggle_remarks(tab, [:customized])
-  expect tab.texts(css(".car:has([href^='/cars/557?']) :is(.verdict, .gap, .dissent)"))
+  expect tab.texts(css("{card_of(557)} :is(.verdict, .gap, .dissent)"))
     == ["Fair price", "$308 (2%) below the usual $12,908"]
   tab.click("Reset")
   tab.visit("/cars/557")

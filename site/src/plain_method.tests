@@ -1,4 +1,7 @@
-import ./cars { Damage, Remark, Trim }
+// A slow, plain version of the method in README.md, and tests that the page's answers match it.
+// It shares no code with the rules that it checks, so that one slip can't change both.
+import ./appraisals { appraise }
+import ./cars { Car, Damage, Remark, Trim }
 import ./left_out { LeftOut }
 import ./made_up
 import ./models
@@ -9,8 +12,7 @@ table percent_over_base(trim: Trim) -> Int {
   :premium => 10
 }
 
-// The method as README.md gives it, written apart from the code that it checks.
-// This gives the id and the adjusted price of each listing within these limits, closest first.
+// Returns the id and the adjusted price of each listing within these limits, closest first.
 fn plain_within(car: Car, market: [Car], most_years: Int, most_miles: Int) -> List<(Int, Int)> {
   var candidates = List<(Int, Int, Int)>()
   for at, other in market {
