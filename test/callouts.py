@@ -1,9 +1,8 @@
 #!/usr/bin/env python3
 """From 320 pixels up, every dot's callout is wholly in the window, and leaves its dot in sight."""
 import json
-import tempfile
 
-from support.chromium import Chromium, serve_site
+from support.chromium import open_browser
 
 # Points at every nth dot, and returns the callouts' words, each with what's wrong with it.
 SWEEP = """async nth => {
@@ -32,25 +31,20 @@ SWEEP = """async nth => {
 
 NOTES = ["Structural damage", "you struck out 1", "you left out 1", "you looked further"]
 
-site = serve_site()
 wrong = []
 
 # The page is made for windows of at least 320 pixels and 20 rem. Its layout changes at 832.
 for text_size, widths in [(16, [320, 390, 500, 620, 660, 760, 832, 940, 1280]), (24, [480, 1248])]:
-    with (
-        tempfile.TemporaryDirectory(ignore_cleanup_errors=True) as profile,
-        Chromium(site, profile, f"--blink-settings=defaultFontSize={text_size}") as browser,
-    ):
+    with open_browser(text_size=text_size) as browser:
         # This gives car 755 a callout with every line that one can have.
-        browser.open_car(755)
+        browser.visit("/cars/755")
         for label in ["Look further", "Leave out everywhere: car 1", "Strike out car 2"]:
             browser.click(label)
-            browser.wait_for_drawing()
         browser.visit("/")
 
         for width in widths:
             browser.resize(width, 800)
-            browser.wait_for_drawing()
+            browser.draw()
             nth = 1 if width < 400 else 10
             found = browser.evaluate(f"({SWEEP})({nth})")
             if nth == 1:

@@ -1,9 +1,8 @@
 #!/usr/bin/env python3
 """However a buyer changes their strikes, what's left out or how far to look, it outlasts a browser that's killed."""
-import tempfile
 import time
 
-from support.chromium import Chromium, serve_site
+from support.chromium import open_browser, texts
 
 # The rows that are struck out, each reason why this car or one passed over is left out, and the
 # marks of rows that are further away.
@@ -27,23 +26,21 @@ FURTHER_PRESSES = [
     (["Stop looking further"], []),
 ]
 
-site = serve_site()
 for car, presses in [(1069, PRESSES), (123, FURTHER_PRESSES)]:
-    with tempfile.TemporaryDirectory(ignore_cleanup_errors=True) as profile:
-        before = []
-        for labels, after in presses:
-            with Chromium(site, profile) as browser:
-                browser.open_car(car)
-                browser.expect_texts(CHANGES, before)
-                for label in labels:
-                    browser.click(label)
-                browser.expect_texts(CHANGES, after)
-                time.sleep(3)
-            before = after
-
-        with Chromium(site, profile) as browser:
-            browser.open_car(car)
-
-            # What a crash took comes back a moment after the page opens.
+    with open_browser() as browser:
+        browser.visit(f"/cars/{car}")
+        browser.wait_for(texts(CHANGES), [])
+        for labels, changes in presses:
+            for label in labels:
+                browser.click(label)
+            browser.wait_for(texts(CHANGES), changes)
             time.sleep(3)
-            browser.expect_texts(CHANGES, before)
+
+            browser.kill()
+            browser.start()
+            browser.visit(f"/cars/{car}")
+            browser.wait_for(texts(CHANGES), changes)
+
+        # What a crash took comes back a moment after the page opens, so an undone change could too.
+        time.sleep(3)
+        browser.wait_for(texts(CHANGES), [])

@@ -1,11 +1,9 @@
 #!/usr/bin/env python3
 """A double click or tap that opens a car, or goes back, leaves the page just as a single one does."""
 import itertools
-import json
-import tempfile
 import time
 
-from support.chromium import Chromium, serve_site
+from support.chromium import exists, matches, open_browser
 
 # All that a stray press could change. The readout and the marks only follow the pointer.
 STATE = """({
@@ -31,7 +29,7 @@ STRETCH = """(sheet => {
   document.adoptedStyleSheets = [sheet]
 })(new CSSStyleSheet())"""
 
-ONE_CAR = "/?budget=8000&age=6&model=pip&damage=hide"
+ONLY_CAR_1069 = "/?budget=8000&age=6&model=pip&damage=hide"
 
 # Each way to open a car: where it starts, the buttons that lead to it, and what's pressed.
 OPENERS = [
@@ -65,7 +63,7 @@ class Hand:
             button = {"x": x, "y": y, "button": "left", "clickCount": 2 if pause else 1}
             self.send("Input.dispatchMouseEvent", type="mousePressed", **button)
             self.send("Input.dispatchMouseEvent", type="mouseReleased", **button)
-        self.browser.wait_for_drawing()
+        self.browser.draw()
 
     def send(self, method, **params):
         self.browser.call(method, timestamp=self.clock, **params)
@@ -77,12 +75,12 @@ def middle_of(browser, selector):
       it.scrollIntoView({{ block: 'center' }})
       const box = it.getBoundingClientRect()
       return [box.x + box.width / 2, box.y + box.height / 2]
-    }})(document.querySelector({json.dumps(selector)}))""")
+    }})({matches(selector)}[0])""")
 
 
 def changed_by_second_half(hand, place, pause):
     hand.press(*place)
-    hand.browser.wait_until("!!document.querySelector('#usual') && !document.querySelector('dialog')")
+    hand.browser.wait_for(exists("body:has(#usual):not(:has(dialog))"))
     once = hand.browser.evaluate(STATE)
     hand.press(*place, pause)
     twice = hand.browser.evaluate(STATE)
@@ -94,36 +92,32 @@ def after_going_back_twice(hand, pause):
     browser = hand.browser
     browser.visit("/?body=suv")
     browser.click("Next page")
-    browser.wait_until("!!document.querySelector('.car:first-child [href^=\"/cars/564?\"]')")
+    browser.wait_for(exists(".car:first-child [href^='/cars/564?']"))
     hand.press(*middle_of(browser, ".car"))
-    browser.wait_until("!!document.querySelector('.back')")
+    browser.wait_for(exists(".back"))
     place = middle_of(browser, ".back")
     hand.press(*place)
-    browser.wait_until("!!document.querySelector('.car')")
+    browser.wait_for(exists(".car"))
     hand.press(*place, pause)
     state = browser.evaluate(STATE)
     return state["address"], state["selected"]
 
 
-site = serve_site()
 wrong = []
 
 # Chromium doesn't count taps 0.45 seconds apart as a pair, and some browsers count no taps at all.
 for name, width, pauses in [("click", 1280, [0.08, 0.15, 0.3, 0.8]), ("tap", 390, [0.08, 0.3, 0.45])]:
-    with (
-        tempfile.TemporaryDirectory(ignore_cleanup_errors=True) as profile,
-        Chromium(site, profile) as browser,
-    ):
+    with open_browser() as browser:
         hand = Hand(browser, is_finger=name == "tap")
         browser.call("Emulation.setTouchEmulationEnabled", enabled=hand.is_finger)
         browser.resize(width, 800)
-        browser.open_car(374)
+        browser.visit("/cars/374")
         browser.click("Leave out everywhere")
         for (address, labels, opener), pause in zip(OPENERS, itertools.cycle(pauses)):
             browser.visit(address)
             for label in labels:
                 browser.click(label)
-            browser.wait_until(f"!!document.querySelector({json.dumps(opener)})")
+            browser.wait_for(exists(opener))
             if changed := changed_by_second_half(hand, middle_of(browser, opener), pause):
                 wrong.append(f"a double {name} on {opener} at {address} changed {changed}")
 
@@ -131,10 +125,10 @@ for name, width, pauses in [("click", 1280, [0.08, 0.15, 0.3, 0.8]), ("tap", 390
             wrong.append(f"a double {name} on Back to results left {found}")
 
         browser.resize(width, 2000)
-        browser.open_car(1069)
+        browser.visit("/cars/1069")
         landings = browser.evaluate(LANDINGS)
         for (kind, place), pause in zip(landings.items(), itertools.cycle(pauses)):
-            browser.visit(ONE_CAR)
+            browser.visit(ONLY_CAR_1069)
             browser.evaluate(STRETCH)
             if changed := changed_by_second_half(hand, place, pause):
                 wrong.append(f"a second {name} that landed on {kind} changed {changed}")

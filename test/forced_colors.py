@@ -1,9 +1,6 @@
 #!/usr/bin/env python3
 """In a high-contrast theme, light or dark, the marks show and the words can be read."""
-import json
-import tempfile
-
-from support.chromium import Chromium, serve_site
+from support.chromium import matches, open_browser
 
 # WCAG's least ratios of contrast, for a mark and for words.
 SHOWS = 3
@@ -94,7 +91,7 @@ def show(browser, address, scheme, labels=()):
     browser.visit(address)
     for label in labels:
         browser.click(label)
-    browser.wait_for_drawing()
+    browser.draw()
     browser.evaluate(MEASURES)
     take_picture(browser, "before")
     browser.evaluate("window.paper = luminances('before', { x: 1, y: 400, width: 1, height: 1 })[0]")
@@ -102,24 +99,20 @@ def show(browser, address, scheme, labels=()):
 
 def difference(browser, selector, toggle, score="contrast"):
     """How strongly the page changes when `toggle` is run on each match. Running it again undoes it."""
-    matches = f"[...document.querySelectorAll({json.dumps(selector)})]"
-    assert browser.evaluate(f"{matches}.length"), f"Nothing matches {selector}"
-    browser.evaluate(f"{matches}.forEach(it => {toggle})")
+    elements = matches(selector)
+    assert browser.evaluate(f"{elements}.length"), f"Nothing matches {selector}"
+    browser.evaluate(f"{elements}.forEach(it => {toggle})")
     take_picture(browser, "after")
-    browser.evaluate(f"{matches}.forEach(it => {toggle})")
-    return browser.evaluate(f"Math.max(...{matches}.map(it => highest(it, {score})))")
+    browser.evaluate(f"{elements}.forEach(it => {toggle})")
+    return browser.evaluate(f"Math.max(...{elements}.map(it => highest(it, {score})))")
 
 
 def visibility(browser, selector):
     return difference(browser, selector, HIDE, score="ink")
 
 
-site = serve_site()
 wrong = []
-with (
-    tempfile.TemporaryDirectory(ignore_cleanup_errors=True) as profile,
-    Chromium(site, profile) as browser,
-):
+with open_browser() as browser:
     browser.resize(1280, 1300)
     for scheme in ["light", "dark"]:
         show(browser, "/cars/1069", scheme, ["Restore all", "Strike out car 1"])

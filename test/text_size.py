@@ -1,9 +1,8 @@
 #!/usr/bin/env python3
 """At any size of text, the middle of a dot strikes out its own car, and a phone's rows fit."""
 import itertools
-import tempfile
 
-from support.chromium import Chromium, serve_site
+from support.chromium import open_browser, texts
 
 # The number of the dot that a press at each dot's middle would reach.
 REACHED = """[...document.querySelectorAll('.mark.disc')].map(dot => {
@@ -14,24 +13,19 @@ REACHED = """[...document.querySelectorAll('.mark.disc')].map(dot => {
 SPILLS = """[...document.querySelectorAll(':has(table), td, :has(.reason)')]
   .some(box => box.scrollWidth > box.clientWidth + 1)"""
 
-site = serve_site()
 wrong = []
 for text_size in [12, 16, 20, 24, 32]:
-    flags = [f"--blink-settings=defaultFontSize={text_size}", "--force-prefers-reduced-motion"]
-    with (
-        tempfile.TemporaryDirectory(ignore_cleanup_errors=True) as profile,
-        Chromium(site, profile, *flags, "--hide-scrollbars") as browser,
-    ):
+    with open_browser("--force-prefers-reduced-motion", "--hide-scrollbars", text_size=text_size) as browser:
         # These have twelve comparisons each, some of them crowded.
         for car in [158, 1069, 1635]:
-            browser.open_car(car)
+            browser.visit(f"/cars/{car}")
 
             # The page is made for windows of at least 320 pixels and 20 rem.
             narrowest = max(320, 20 * text_size)
             for width, axis in itertools.product([narrowest, 1280], ["By mileage", "By year"]):
                 browser.resize(width, 3000)
                 browser.click(axis)
-                browser.expect_texts(".segmented [aria-pressed=true]", [axis])
+                browser.wait_for(texts(".segmented [aria-pressed=true]"), [axis])
                 if browser.evaluate(REACHED) != [str(number) for number in range(1, 13)]:
                     wrong.append(f"car {car}, {axis}, {width} wide, with text of {text_size}")
 
@@ -42,13 +36,13 @@ for text_size in [12, 16, 20, 24, 32]:
         browser.click("Leave out everywhere: car 1")
         browser.click("Leave out everywhere")
         browser.click("Your comparisons")
-        browser.expect_texts("#singles .reason", ["Left out singly"] * 2)
+        browser.wait_for(texts("#singles .reason"), ["Left out singly"] * 2)
         if browser.evaluate(SPILLS):
             wrong.append(f"what's left out spills, with text of {text_size}")
 
-        browser.open_car(335)
+        browser.visit("/cars/335")
         browser.click("Look further")
-        browser.expect_texts("td .further", ["Further away"] * 6)
+        browser.wait_for(texts("td .further"), ["Further away"] * 6)
         if browser.evaluate(SPILLS):
             wrong.append(f"the rows that are further away spill, with text of {text_size}")
 

@@ -1,4 +1,5 @@
 """Opens the built site in Chromium, for what a page test can't do to a browser."""
+import contextlib
 import functools
 import http.server
 import json
@@ -6,6 +7,7 @@ import os
 import shutil
 import signal
 import subprocess
+import tempfile
 import threading
 import time
 
@@ -20,6 +22,7 @@ class Host(http.server.SimpleHTTPRequestHandler):
         pass
 
 
+@functools.cache
 def serve_site():
     """Serves until the script ends, and returns the site's address."""
     host = functools.partial(Host, directory=os.environ["SITE"])
@@ -28,9 +31,32 @@ def serve_site():
     return f"http://127.0.0.1:{server.server_port}"
 
 
-class Chromium:
-    """A browser with one tab. Leaving its `with` block kills it, as a crash would."""
+@contextlib.contextmanager
+def open_browser(*flags, text_size=16):
+    """Gives a browser with one blank tab and nothing saved."""
+    with tempfile.TemporaryDirectory(ignore_cleanup_errors=True) as profile:
+        browser = Chromium(serve_site(), profile, f"--blink-settings=defaultFontSize={text_size}", *flags)
+        try:
+            browser.start()
+            yield browser
+        finally:
+            browser.kill()
 
+
+def matches(selector):
+    """A script for the list of the elements that match."""
+    return f"[...document.querySelectorAll({json.dumps(selector)})]"
+
+
+def exists(selector):
+    return f"{matches(selector)}.length > 0"
+
+
+def texts(selector):
+    return f"{matches(selector)}.map(it => it.textContent)"
+
+
+class Chromium:
     def __init__(self, site, profile, *flags):
         program = os.environ.get("CHROME_PATH") or shutil.which("chromium")
         assert program, "Put chromium on the PATH, or name it in CHROME_PATH."
@@ -45,9 +71,10 @@ class Chromium:
         ]
         self.site = site
         self.last_id = 0
+
+    def start(self):
         self.session = {}
 
-    def __enter__(self):
         # Chromium reads its commands from descriptor 3, and answers on 4.
         self.process = subprocess.Popen(
             ["sh", "-c", 'exec "$@" 3<&0 4>&1 </dev/null >/dev/null 2>&1', "sh", *self.command],
@@ -57,9 +84,9 @@ class Chromium:
         )
         target = self.call("Target.createTarget", url="about:blank")
         self.session = self.call("Target.attachToTarget", flatten=True, **target)
-        return self
 
-    def __exit__(self, *_):
+    def kill(self):
+        """Stops the browser as a crash would. It keeps its profile, and can be started again."""
         os.killpg(self.process.pid, signal.SIGKILL)
         self.process.wait()
 
@@ -85,14 +112,11 @@ class Chromium:
         assert "exceptionDetails" not in reply, reply
         return reply["result"].get("value")
 
-    def open_car(self, car):
-        self.call("Page.navigate", url=f"{self.site}/cars/{car}")
-        self.expect_texts("tbody tr:first-child .index", ["1"])
-
     def visit(self, address):
+        # Otherwise the old page could be taken for the new one.
         self.evaluate("document.body.replaceChildren()")
         self.call("Page.navigate", url=self.site + address)
-        self.wait_until("!!document.querySelector('h1')")
+        self.wait_for(exists("h1"))
 
     def resize(self, width, height):
         size = {"width": width, "height": height, "deviceScaleFactor": 1, "mobile": False}
@@ -100,22 +124,16 @@ class Chromium:
 
     def click(self, label):
         self.evaluate(
-            "[...document.querySelectorAll('button, label')]"
-            f".find(it => (it.ariaLabel ?? it.textContent) == {json.dumps(label)}).click()"
+            f"{matches('button, label')}.find(it => (it.ariaLabel ?? it.textContent) == {json.dumps(label)}).click()"
         )
+        self.draw()
 
-    def wait_until(self, condition):
-        deadline = time.monotonic() + 30
-        while not self.evaluate(condition):
-            assert time.monotonic() < deadline, f"It never came true that {condition}"
-            time.sleep(0.02)
-
-    def wait_for_drawing(self):
+    def draw(self):
+        """Lets the page show what has just changed."""
         self.evaluate("new Promise(done => requestAnimationFrame(() => requestAnimationFrame(done)))")
 
-    def expect_texts(self, selector, wanted):
-        script = f"[...document.querySelectorAll({json.dumps(selector)})].map(it => it.textContent)"
+    def wait_for(self, script, wanted=True):
         deadline = time.monotonic() + 30
         while (found := self.evaluate(script)) != wanted:
-            assert time.monotonic() < deadline, f"{selector} has {found}, and not {wanted}"
-            time.sleep(0.1)
+            assert time.monotonic() < deadline, f"{script} gives {found}, and not {wanted}"
+            time.sleep(0.02)
