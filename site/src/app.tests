@@ -40,7 +40,6 @@ test "no screen scrolls sideways, from a small phone to a laptop" {
 }
 
 test "on a phone, the filters unfold, and the verdict is in view from the last comparison" {
-  set_time_limit(120s)
   tab = open_tab("/")
   tab.resize(390, 800)
   expect not tab.is_visible(css(".controls"))
@@ -74,7 +73,6 @@ test "pressing things at random breaks nothing while looking further" {
 }
 
 test "the verdict doesn't hide a row that's reached by the keyboard" {
-  set_time_limit(120s)
   tab = open_tab("/cars/158")
   tab.resize(1024, 700)
   tab.focus("Strike out car 12")

@@ -53,7 +53,6 @@ test "a left-out listing is replaced, and is passed over only if it would get a 
 }
 
 test "leaving out car 374 changes just 18 estimates, and not its own" {
-  set_time_limit(120s)
   (market, left_out) = (made_up.listings(), LeftOut { singles: Set.of([374]) })
   changed = market
     .filter(

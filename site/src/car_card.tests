@@ -42,7 +42,6 @@ test "a high price's card warns once a strike leaves most of them dearer" {
 }
 
 test "a card counts the listings passed over, after its strikes, and its warning follows" {
-  set_time_limit(120s)
   tab = open_tab("/cars/557")
   tab.click("Strike out car 2")
   toggle_remarks(tab, [:customized])
@@ -58,7 +57,6 @@ test "a card counts the listings passed over, after its strikes, and its warning
 }
 
 test "a left-out listing's card says so, and keeps its verdict" {
-  set_time_limit(120s)
   tab = open_tab("/cars/1069")
   toggle_remarks(tab, [:must_sell])
   expect whole_card_for(tab, 1069) == [

@@ -15,7 +15,6 @@ fn touching_labels(tab: BrowserTab) -> List<Text> {
 }
 
 test "on a small phone, no two year labels touch" {
-  set_time_limit(120s)
   (id, shown) = each((173, "’18 ’19 ’20 ’21"), (166, "’16 ’17 ’18 ’19 ’20"), (999, "’19 ’20"))
   tab = open_tab("/cars/{id}")
   tab.resize(320, 800)
@@ -25,8 +24,6 @@ test "on a small phone, no two year labels touch" {
 }
 
 test "on a small phone, no two of the overview's prices touch" {
-  set_time_limit(120s)
-
   // The cars with a verdict here are at $19,500 and $19,550.
   tab = open_tab("/?model=tind&age=9&budget=20000")
   expect tab.texts(css(".x-tick span")).size == 6

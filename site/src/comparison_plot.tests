@@ -29,7 +29,6 @@ test "by year, the cars take a column each, oldest first" {
 
 // Car 1069's axes run from 58,635 to 91,489 miles, and from $6,904 to $12,446.
 test "all of twelve comparisons are plotted, by mileage and by year" {
-  set_time_limit(120s)
   tab = open_tab("/cars/1069")
   rings = List.filled_by(12, i => ".ring[data-number='{i + 1}']")
   dots = rings.map(ring => "{ring} + .disc")
@@ -90,7 +89,6 @@ test "a dot foretells its press, and then shows that it's struck out" {
 }
 
 test "each press gives the price that was foretold, from twelve comparisons to none and back" {
-  set_time_limit(120s)
   tab = open_tab("/cars/1069")
   var prices = List<Text>()
   for (verb, change) in [("Strike out", "Striking it out"), ("Restore", "Restoring it")] {
@@ -120,7 +118,6 @@ test "each press gives the price that was foretold, from twelve comparisons to n
 
 // Car 158's first and ninth comparisons are less than two pixels apart.
 test "the middle of each dot strikes out its own car, however crowded the plot is" {
-  set_time_limit(120s)
   tab = open_tab("/cars/158")
   tab.set_reduced_motion(true)
   (width, height, axis) =
@@ -136,8 +133,6 @@ test "the middle of each dot strikes out its own car, however crowded the plot i
 }
 
 test "a mark that's nudged aside is tethered to its true place" {
-  set_time_limit(120s)
-
   // Car 1635's own diamond would cover its eighth comparison.
   tab = open_tab("/cars/1635")
   tab.resize(320, 480)
@@ -157,7 +152,6 @@ test "a mark that's nudged aside is tethered to its true place" {
 }
 
 test "a second press in the same place takes a strike back" {
-  set_time_limit(120s)
   tab = open_tab("/cars/49")
   tab.resize(1160, 800)
   tab.click("Strike out car 1")
@@ -244,7 +238,6 @@ test "the car that's marked and foretold is the one that the buyer turned to las
 }
 
 test "a row keeps its mark as the keyboard scrolls other rows under the pointer" {
-  set_time_limit(120s)
   tab = open_tab("/cars/1069")
   tab.resize(1280, 600)
   tab.click("Strike out car 1")

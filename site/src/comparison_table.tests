@@ -4,8 +4,6 @@ import ./helpers { is_focus_in_view, linked_ids, open_further }
 with test_tabs
 
 test "at any width, a row's five sums stand apart on one line, with nothing to scroll to" {
-  set_time_limit(120s)
-
   // Car 462 has the longest sums of all, and car 187 has mileages of six digits. Car 335
   // has the largest sums in a row that's further away.
   (id, looks_further) = each((462, false), (187, false), (462, true), (335, true))
@@ -24,7 +22,6 @@ test "at any width, a row's five sums stand apart on one line, with nothing to s
 
 // From here on, the figures are the owner's.
 test "a row that's left out is replaced by the next closest car" {
-  set_time_limit(120s)
   tab = open_tab("/cars/557")
   tab.click("Leave out everywhere: car 2")
   expect linked_ids(tab, "tbody tr")[11] == 1637
@@ -39,7 +36,6 @@ test "a row that's left out is replaced by the next closest car" {
 }
 
 test "a strike stays with its car as the rows move, and while that car is left out" {
-  set_time_limit(120s)
   tab = open_tab("/cars/557")
   tab.click("Strike out car 2")
   tab.click("Strike out car 11")
@@ -51,7 +47,6 @@ test "a strike stays with its car as the rows move, and while that car is left o
 }
 
 test "a double click leaves out one car, and presses nothing of the next" {
-  set_time_limit(120s)
   tab = open_tab("/cars/557")
   (width, height) = each((1280, 800), (320, 568))
   tab.resize(width, height)
@@ -63,7 +58,6 @@ test "a double click leaves out one car, and presses nothing of the next" {
 }
 
 test "in any order, the pressed row goes, and the focus stays at its place and in view" {
-  set_time_limit(120s)
   tab = open_tab("/cars/49")
   (width, height) = each((1280, 600), (320, 568))
   if each(false, true) { tab.click("Adjusted") }

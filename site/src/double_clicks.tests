@@ -12,7 +12,6 @@ fn open_laptop(address: Str) -> BrowserTab {
 }
 
 test "a double click on a row's link opens its car, and one Back returns" {
-  set_time_limit(120s)
   tab = open_laptop("/cars/1069")
   tab.double_click("2021 · 76,478 mi")
   expect tab.address() == "/cars/273" and tab.texts(css("#asking, #usual")) == ["$8,650", "$10,151"]
@@ -25,7 +24,6 @@ test "a double click on a row's link opens its car, and one Back returns" {
 }
 
 test "two clicks in one place, a second apart, act twice" {
-  set_time_limit(120s)
   tab = open_laptop("/cars/1069")
   tab.hover("2021 · 76,478 mi")
   for address in ["/cars/273", "/cars/676"] {
@@ -37,7 +35,6 @@ test "two clicks in one place, a second apart, act twice" {
 }
 
 test "a double click on a card opens its car, and one Back returns" {
-  set_time_limit(120s)
   tab = open_laptop("/")
   tab.point_at(css("html"), 600.0, 535.0)
   tab.double_click(css("html"))
@@ -47,7 +44,6 @@ test "a double click on a card opens its car, and one Back returns" {
 }
 
 test "after a double click, the next press acts at once, by key, mouse or finger" {
-  set_time_limit(120s)
   tab = open_laptop("/cars/1069")
   tab.double_click("2021 · 76,478 mi")
   tab.press_in("Strike out car 1", "enter")
@@ -59,7 +55,6 @@ test "after a double click, the next press acts at once, by key, mouse or finger
 }
 
 test "two taps in one place, a second apart, act twice" {
-  set_time_limit(120s)
   tab = open_laptop("/cars/1069")
   for address in ["/cars/273", "/cars/676"] {
     tab.tap(css("tbody tr:first-child a"))

@@ -38,7 +38,6 @@ test "looking further fills the table up to eight rows, for that car alone, and 
 }
 
 test "a further row's strike is hidden when the buyer stops, and returns with the row" {
-  set_time_limit(120s)
   tab = open_further(123)
   tab.click("Strike out car 7")
   expect tab.texts(css("#usual, #basis")) == ["$6,051", "$6,139 before you struck out 1"]
@@ -55,7 +54,6 @@ test "a further row's strike is hidden when the buyer stops, and returns with th
 }
 
 test "a car that's four years older is taken, and adjusted like any other" {
-  set_time_limit(120s)
   expect rows(open_tab("/cars/335")).size == 2
   tab = open_further(335)
   expect rows(tab)[7..] == [1247] and verdict(tab)[..2] == ["$43,322", "Great price"]
@@ -64,7 +62,6 @@ test "a car that's four years older is taken, and adjusted like any other" {
 }
 
 test "a car with no comparisons gets those within 60,000 miles, and a verdict still needs five" {
-  set_time_limit(120s)
   expect rows(open_tab("/cars/1882")).is_empty()
   tab = open_further(1882)
   expect rows(tab) == [1568, 837, 1869, 1379, 960] and verdict(tab)[..2] == ["$8,850", "Overpriced"]
@@ -74,14 +71,12 @@ test "a car with no comparisons gets those within 60,000 miles, and a verdict st
 }
 
 test "a car that's five years older isn't taken, even if that leaves too few" {
-  set_time_limit(120s)
   tab = open_further(370)
   expect rows(tab)[2..] == [1005, 565] and verdict(tab) == ["Unknown", "No verdict", four_listed]
   expect tab.texts(css(".further-choice p")).join("") == "" and not tab.is_visible(rough)
 }
 
 test "a car with five comparisons can't look further, even once one is struck out" {
-  set_time_limit(120s)
   tab = open_tab("/cars/837")
   expect rows(tab).size == 5 and offered(tab) == []
   tab.click("Strike out car 1")
@@ -90,7 +85,6 @@ test "a car with five comparisons can't look further, even once one is struck ou
 }
 
 test "it says so when nothing further is found" {
-  set_time_limit(120s)
   tab = open_tab("/cars/{each(356, 1484)}")
   (ids, nothing) = (rows(tab), "Nothing further was found.")
   expect not tab.is_visible(nothing)
@@ -101,8 +95,6 @@ test "it says so when nothing further is found" {
 }
 
 test "a double click acts once, presses nothing else, and leaves the focus on the button" {
-  set_time_limit(120s)
-
   // Car 1882 has no plot until it has comparisons, so its table moves the most.
   (id, usual, before, after) = each((1633, "$15,882", 3, 8), (1882, "$8,850", 0, 5))
   tab = open_tab("/cars/{id}")
@@ -119,7 +111,6 @@ test "a double click acts once, presses nothing else, and leaves the focus on th
 }
 
 test "two tabs look further for different cars, and neither loses the other's choice" {
-  set_time_limit(120s)
   (first, second) = (open_tab("/cars/123"), open_tab("/cars/335"))
   first.click("Look further")
   second.click("Look further")
@@ -129,7 +120,6 @@ test "two tabs look further for different cars, and neither loses the other's ch
 }
 
 test "looking further works when what's saved can't be read, or there's no room to save" {
-  set_time_limit(120s)
   tab = open_tab("/cars/123")
   if each(true, false) {
     tab.store(:unsent, "looked-further", "not JSON")
@@ -142,14 +132,12 @@ test "looking further works when what's saved can't be read, or there's no room 
 }
 
 test "looking further compares a wreck only with other wrecks" {
-  set_time_limit(120s)
   tab = open_further(459)
   expect rows(tab) == [965, 1708, 1113, 1082, 1540, 589] and tab.count(css("td .danger")) == 6
   expect verdict(tab)[0] == "$12,634"
 }
 
 test "a further row that's left out is replaced and passed over, and can be brought back" {
-  set_time_limit(120s)
   tab = open_further(123)
   tab.click("Leave out everywhere: car 5")
   expect rows(tab)[4..] == [1065, 732, 1667, 1198]
@@ -172,7 +160,6 @@ test "a further row that's left out is replaced and passed over, and can be brou
 }
 
 test "the choice does nothing while a car has five comparisons, and outlasts that" {
-  set_time_limit(120s)
   tab = open_tab("/cars/837")
   (ids, usual) = (rows(tab), verdict(tab))
   tab.click("Leave out everywhere: car 1")

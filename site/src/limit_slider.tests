@@ -22,7 +22,6 @@ fn touch(tab: BrowserTab, slider: Str, share: F64) -> (F64, F64) {
 fn scrolled_by(tab: BrowserTab) -> F64 { -tab.bounding_box(css("html")).y }
 
 test "a swipe up from the middle of a slider scrolls, and leaves the search alone" {
-  set_time_limit(120s)
   tab = open_filters_on_phone("/?budget=10000")
   slider = each("Budget", "Age", "Mileage")
   (x, y) = touch(tab, slider, 0.5)
@@ -34,7 +33,6 @@ test "a swipe up from the middle of a slider scrolls, and leaves the search alon
 }
 
 test "a finger drags a slider's thumb sideways, and the search follows before it's lifted" {
-  set_time_limit(120s)
   tab = open_filters_on_phone("/")
   (_, y) = touch(tab, "Budget", 0.98)
   tab.finger_move("Budget", tab.bounding_box("Budget").width / 2.0, y)
@@ -45,7 +43,6 @@ test "a finger drags a slider's thumb sideways, and the search follows before it
 }
 
 test "a tap or a click on a slider's track sets it" {
-  set_time_limit(120s)
   tab = open_filters_on_phone("/?budget=10000")
   if each(true, false) { tab.tap("Budget") } else { tab.click("Budget") }
   expect tab.address() == "/?budget=31000" and tab.value("Budget") == "31000"
@@ -79,7 +76,6 @@ test "no swipe that scrolls changes the search, even for a moment, wherever it b
 }
 
 test "after a swipe, the slider still answers a tap in that place, the mouse and the keys" {
-  set_time_limit(120s)
   tab = open_filters_on_phone("/?budget=10000")
   (x, y) = touch(tab, "Budget", 0.5)
   tab.finger_move("Budget", x, y - 100.0)
@@ -94,7 +90,6 @@ test "after a swipe, the slider still answers a tap in that place, the mouse and
 }
 
 test "a swipe changes nothing if it wavers sideways first, or is nearly as much across as up" {
-  set_time_limit(120s)
   tab = open_filters_on_phone("/?budget=10000&page=2")
   before = search_shown(tab)
   (x, y) = touch(tab, "Budget", 0.5)
@@ -107,7 +102,6 @@ test "a swipe changes nothing if it wavers sideways first, or is nearly as much 
 }
 
 test "a swipe that's just as much across as up either scrolls or slides, and never both" {
-  set_time_limit(120s)
   tab = open_filters_on_phone("/?budget=10000&page=2")
   before = search_shown(tab)
   (x, y) = touch(tab, "Budget", 0.5)
@@ -117,7 +111,6 @@ test "a swipe that's just as much across as up either scrolls or slides, and nev
 }
 
 test "the mouse moves a slider as soon as it's pressed, and drags it in any direction" {
-  set_time_limit(120s)
   tab = open_filters_on_phone("/?budget=10000")
   box = tab.bounding_box("Budget")
   tab.hover("Budget")
@@ -129,7 +122,6 @@ test "the mouse moves a slider as soon as it's pressed, and drags it in any dire
 }
 
 test "a second finger that brushes a slider during a scroll changes nothing" {
-  set_time_limit(120s)
   tab = open_filters_on_phone("/?budget=10000")
   before = search_shown(tab)
   (x, y) = touch(tab, "SUV", 0.5)
@@ -141,7 +133,6 @@ test "a second finger that brushes a slider during a scroll changes nothing" {
 }
 
 test "a touch that's interrupted changes nothing, and leaves the keys working" {
-  set_time_limit(120s)
   tab = open_filters_on_phone("/?budget=10000")
   _ = touch(tab, "Budget", 0.5)
   tab.cancel_touch()

@@ -73,7 +73,6 @@ test "the cheapest car tells of its strikes, even with no verdict" {
 }
 
 test "the picks and the callout tell of listings passed over, after any strikes" {
-  set_time_limit(120s)
   tab = open_tab(only_car_1069)
   toggle_remarks(tab, [:must_sell])
   tab.point_at(scatter, 50.0, 8.0)
@@ -88,7 +87,6 @@ test "the picks and the callout tell of listings passed over, after any strikes"
 }
 
 test "a rough estimate counts in the ranking, and its picks and callout say that you looked further" {
-  set_time_limit(120s)
   tab = open_further(335)
   tab.visit("/?sort=dollars")
   expect linked_ids(tab, ".car")[..4] == [1348, 1453, 1097, 335]
@@ -101,8 +99,6 @@ test "a rough estimate counts in the ranking, and its picks and callout say that
 }
 
 test "with no verdict, the cheapest car tells of looking further, and its card doesn't" {
-  set_time_limit(120s)
-
   // This car gets seven comparisons.
   tab = open_further(755)
   for number in 1..=3 { tab.click("Strike out car {number}") }
@@ -114,7 +110,6 @@ test "with no verdict, the cheapest car tells of looking further, and its card d
 }
 
 test "on a dense screen, a click between two of the page's pixels opens the callout's car" {
-  set_time_limit(120s)
   tab = open_tab("/")
 
   // A test's window has no scroll bar, so this is 1280 less the room for one.
@@ -164,7 +159,6 @@ test "a tap opens the nearest dot's car, even while the mouse has another's call
 }
 
 test "in a narrow window, all of the callout can be read, and the page doesn't scroll sideways" {
-  set_time_limit(120s)
   tab = open_tab(only_car_1069)
 
   // This is 320 less the room for a scroll bar.

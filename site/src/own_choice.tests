@@ -9,7 +9,6 @@ fn said(tab: BrowserTab) -> List<Text> {
 }
 
 test "a car is left out from its own screen, says why, and keeps its verdict" {
-  set_time_limit(120s)
   (tab, neighbor) = (open_tab("/cars/374"), open_tab("/cars/557"))
   expect said(tab) == ["Leave out everywhere"]
   tab.press_in("Leave out everywhere", "enter")
@@ -29,7 +28,6 @@ test "a car is left out from its own screen, says why, and keeps its verdict" {
 }
 
 test "a double click on a car's own button acts once" {
-  set_time_limit(120s)
   tab = open_tab("/cars/374")
   tab.resize(each(320, 1280), 700)
   tab.double_click("Leave out everywhere")

@@ -10,7 +10,6 @@ const rows = "#passed-over li"
 fn prices(tab: BrowserTab) -> List<Text> { tab.texts(css("#usual, #untouched")) }
 
 test "bringing back the closer of two listings leaves the other out, but no longer passed over" {
-  set_time_limit(120s)
   tab = open_without([1637, 374], "/cars/557")
   expect linked_ids(tab, "tbody tr")[11] == 810 and tab.texts(css("td .adjusted"))[11] == "$13,178"
   expect prices(tab) == ["$12,923", "With nothing left out or struck out: $13,213"]
@@ -26,7 +25,6 @@ test "bringing back the closer of two listings leaves the other out, but no long
 }
 
 test "a listing with both reasons is listed once, and comes back when both are undone" {
-  set_time_limit(120s)
   tab = open_without([374], "/cars/557")
   toggle_remarks(tab, [:customized])
   expect tab.texts(css("{search_for(tab, 557)} .basis"))
@@ -51,7 +49,6 @@ test "a listing with both reasons is listed once, and comes back when both are u
 }
 
 test "no sound car takes a wreck's place, and too few left give no verdict" {
-  set_time_limit(120s)
   tab = open_tab("/cars/49")
   toggle_remarks(tab, [:ex_rental])
   expect tab.count(css("tbody tr")) == 5 and tab.count(css("td .danger")) == 5
@@ -63,7 +60,6 @@ test "no sound car takes a wreck's place, and too few left give no verdict" {
 }
 
 test "listings beyond the first twelve are passed over too, and strikes don't change the first price" {
-  set_time_limit(120s)
   tab = open_tab("/cars/158")
   first_twelve = linked_ids(tab, "tbody tr")
   toggle_remarks(tab, Remark.all)
@@ -76,7 +72,6 @@ test "listings beyond the first twelve are passed over too, and strikes don't ch
 }
 
 test "a car that never had a verdict says so, even with all its comparisons left out" {
-  set_time_limit(120s)
   three = linked_ids(open_tab("/cars/755"), "tbody tr")
   tab = open_without(three, "/cars/755")
   expect prices(tab) == ["Unknown", "With nothing left out or struck out: no verdict"]
@@ -86,7 +81,6 @@ test "a car that never had a verdict says so, even with all its comparisons left
 }
 
 test "the focus stays nearby and in view as listings are brought back" {
-  set_time_limit(120s)
   tab = open_without([374, 1637, 1057], "/cars/557")
   (width, height) = each((320, 568), (1280, 600))
   tab.resize(width, height)
@@ -98,7 +92,6 @@ test "the focus stays nearby and in view as listings are brought back" {
 }
 
 test "a double click brings back one listing, and presses nothing that moves under the pointer" {
-  set_time_limit(120s)
   tab = open_without([374, 1057], "/cars/557")
   tab.resize(each(320, 1280), 700)
   tab.double_click(css("{rows}:first-child button"))

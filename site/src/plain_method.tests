@@ -52,7 +52,6 @@ fn plain_usual_price(car: Car, market: [Car], struck: [Int], looks_further: Bool
 }
 
 test "all two thousand estimates match the plain method, with and without strikes" {
-  set_time_limit(120s)
   market = made_up.listings()
   every_third = List.filled_by(each(0, 666), i => 3 * i)
   for car in market {
@@ -115,7 +114,6 @@ fn expect_plain_answers(
 }
 
 test "with listings left out, a model's cars have the plain method's answers" {
-  set_time_limit(120s)
   model = each<models.Model>(:meridian, :tind, :lampo)
   market = made_up.listings().filter(car => car.model == model)
   (remarks, looks_further) = (Remark.all[..each(1, 6)], each(false, true))
@@ -153,7 +151,6 @@ test "whatever is left out of any market, the answers are the plain method's" (
 }
 
 test "looking further, all two thousand cars have the plain method's answers" {
-  set_time_limit(120s)
   market = made_up.listings()
   for model in models.Model.all {
     alike = market.filter(car => car.model == model)

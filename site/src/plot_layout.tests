@@ -39,7 +39,6 @@ fn is_any_covered(points: [(F64, F64)]) -> Bool {
 }
 
 test "on no car's plot does one mark cover the middle of another" {
-  set_time_limit(120s)
   market = made_up.listings()
   across = each(Across.miles, Across.year)
   left_out = LeftOut { remarks: Set.of(ticked[each(0..ticked.size)]) }
@@ -51,7 +50,6 @@ test "on no car's plot does one mark cover the middle of another" {
 }
 
 test "every car's marks fall within its axes, and none is nudged far" {
-  set_time_limit(120s)
   market = made_up.listings()
   (across, furthest) = each((Across.miles, 32), (Across.year, 0))
   left_out = LeftOut { remarks: Set.of(ticked[each(0..ticked.size)]) }
@@ -67,7 +65,6 @@ test "every car's marks fall within its axes, and none is nudged far" {
 }
 
 test "by year, every mark is under its own year's label" {
-  set_time_limit(120s)
   market = made_up.listings()
   left_out = LeftOut { remarks: Set.of(ticked[each(0..ticked.size)]) }
   for appraisal in appraisals_of(market, left_out) {

@@ -3,7 +3,6 @@ import test_tabs { css, open_tab }
 with test_tabs
 
 test "on a phone, the asking and usual prices stand well apart" {
-  set_time_limit(120s)
   tab = open_tab("/cars/{each(173, 1348)}")
   for width in [320, 360, 390] {
     tab.resize(width, 800)

@@ -9,7 +9,6 @@ with test_tabs
 fn usual(tab: BrowserTab) -> Text { tab.texts(css("#usual"))[0] }
 
 test "either screen has a box for each remark, with its count, and none is ticked at first" {
-  set_time_limit(120s)
   tab = open_tab(each("/", "/cars/557"))
   tab.click("Your comparisons")
   expect tab.texts(css("dialog label > :is(span, small)")).chunks(2).map(it => it.join(": ")) == [
@@ -26,7 +25,6 @@ test "either screen has a box for each remark, with its count, and none is ticke
 }
 
 test "ticking a remark changes the ranking and the overview at once, and hides no car" {
-  set_time_limit(120s)
   tab = open_tab("/")
   tab.click("Your comparisons")
   tab.click(css("[name=customized]"))
@@ -55,7 +53,6 @@ test "a ticked remark outlasts a budget, Reset and a reload, and counts in a sec
 }
 
 test "two tabs share their remarks, and neither loses the other's" {
-  set_time_limit(120s)
   (first, second) = (open_tab("/cars/49"), open_tab("/cars/49"))
   for tab in [first, second] { tab.click("Your comparisons") }
   first.click(css("[name=ex_rental]"))
@@ -71,7 +68,6 @@ test "two tabs share their remarks, and neither loses the other's" {
 }
 
 test "a tab that hasn't yet heard of another's choice doesn't undo it" {
-  set_time_limit(120s)
   tab = open_tab("/cars/49")
   tab.store(:unsent, "left-out", `{"remarks":["ex_rental"]}`, is_heard: false)
   toggle_remarks(tab, [:serviced])
@@ -79,7 +75,6 @@ test "a tab that hasn't yet heard of another's choice doesn't undo it" {
 }
 
 test "saved choices that can't be read are ignored, and cost no strike" {
-  set_time_limit(120s)
   tab = open_tab("/cars/557")
   tab.click("Strike out car 2")
   tab.store(:unsent, "left-out", "not JSON")
@@ -90,7 +85,6 @@ test "saved choices that can't be read are ignored, and cost no strike" {
 }
 
 test "a remark still counts when the browser has no room to save it" {
-  set_time_limit(120s)
   tab = open_tab("/cars/49")
   tab.set_storage_full(true)
   toggle_remarks(tab, [:ex_rental, :serviced])
@@ -98,7 +92,6 @@ test "a remark still counts when the browser has no room to save it" {
 }
 
 test "a strike is hidden with its car, and returns with it unless all were restored" {
-  set_time_limit(120s)
   tab = open_tab("/cars/557")
   tab.click("Strike out car 2")
   expect usual(tab) == "$12,900"
@@ -124,8 +117,6 @@ test "a strike is hidden with its car, and returns with it unless all were resto
 }
 
 test "the cars left out singly are listed, and a link opens one with the search kept" {
-  set_time_limit(120s)
-
   // There's no car 9999.
   tab = open_without([1637, 9999], "/cars/374?model=osprey")
   tab.click("Leave out everywhere")
@@ -138,7 +129,6 @@ test "the cars left out singly are listed, and a link opens one with the search 
 }
 
 test "bringing all back clears remarks and singles, and keeps the strikes" {
-  set_time_limit(120s)
   tab = open_without([1637], "/cars/557")
   tab.click("Strike out car 2")
   toggle_remarks(tab, [:customized, :ex_rental])
@@ -149,7 +139,6 @@ test "bringing all back clears remarks and singles, and keeps the strikes" {
 }
 
 test "as a long list empties, the focus stays in view on the nearest row, and then on the section" {
-  set_time_limit(120s)
   var ids = List.filled_by(12, i => i + 1)
   tab = open_without(ids, "/cars/557")
   tab.resize(320, 568)
@@ -169,7 +158,6 @@ test "as a long list empties, the focus stays in view on the nearest row, and th
 }
 
 test "a double click brings back one car, and not the next as well" {
-  set_time_limit(120s)
   tab = open_without([374, 1637, 810], "/cars/557")
   tab.resize(each(320, 1280), 800)
   tab.click("Your comparisons")
