@@ -178,10 +178,10 @@ compiler couldn't prove safe are checked as the page runs.
 
 | Striking out | Claims in site/src |
 |-|-|
-| Striking out or restoring a comparison changes no other strike, and no other car's estimate. | strikes.stet, presses.stet |
+| Striking out or restoring a comparison changes no other strike, and no other car's estimate. | strikes.stet, choice_proofs.stet |
 | A strike stays with the listing that was struck, whichever row it moves to. | appraisals.stet |
-| Striking out or restoring gives the price that was foretold, or no verdict if that was foretold, unless another tab changes something in between. | presses.stet, words.stet |
-| The price "before you struck out" is what the present comparisons give with no strikes. "Restore all" brings it back. | presses.stet, words.stet |
+| Striking out or restoring gives the price that was foretold, or no verdict if that was foretold, unless another tab changes something in between. | choice_proofs.stet, words.stet |
+| The price "before you struck out" is what the present comparisons give with no strikes. "Restore all" brings it back. | choice_proofs.stet, words.stet |
 
 | Leaving out | Claims in site/src |
 |-|-|
@@ -194,11 +194,11 @@ saved strike, are only tested.
 
 | Looking further | Claims in site/src |
 |-|-|
-| A car can look further exactly when it has fewer than 5 comparisons within the usual limits, counting struck ones. With 5 or more, the choice changes nothing. | presses.stet |
+| A car can look further exactly when it has fewer than 5 comparisons within the usual limits, counting struck ones. With 5 or more, the choice changes nothing. | choice_proofs.stet |
 | It fills the table up to 8 rows with the closest other listings within 4 years and 60,000 miles, and widens no other rule. Only the added rows count as "Further away". | similarity.stet, appraisals.stet |
-| It keeps every comparison that the car had, with its place, its sums and its strike. | presses.stet |
-| Looking further, or stopping, changes no other car's choice or estimate. | presses.stet, looked_further.stet |
-| Until a buyer looks further, and once they stop, the estimate comes from step 1's comparisons alone. | presses.stet, similarity.stet |
+| It keeps every comparison that the car had, with its place, its sums and its strike. | choice_proofs.stet |
+| Looking further, or stopping, changes no other car's choice or estimate. | choice_proofs.stet, looked_further.stet |
+| Until a buyer looks further, and once they stop, the estimate comes from step 1's comparisons alone. | choice_proofs.stet, similarity.stet |
 
 ## What's only tested
 
@@ -206,7 +206,7 @@ saved strike, are only tested.
   worked out separately from the raw listings. They also try reloads, two tabs, full or unreadable
   storage, edited addresses, narrow screens and random presses.
 - All 2,000 estimates, and those of generated markets, are compared with a plain version of the
-  method in fairness.tests. With listings left out, so are three models' estimates and listings
+  method in plain_method.tests. With listings left out, so are three models' estimates and listings
   passed over, and those of generated markets. All three are compared while looking further too.
 - The counts in "you left out N", the price "With nothing left out or struck out" and the reasons'
   wording are read back. So is where the focus goes when a row is removed, and that a double click

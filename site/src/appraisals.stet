@@ -3,7 +3,7 @@ import ./cars { Car }
 import ./comparisons { Comparison, average, compare }
 import ./left_out { LeftOut }
 import ./passing_over
-import ./similarity { comparables, is_comparable, min_comparisons }
+import ./similarity { comparables, is_in_band, min_comparisons }
 import ./verdicts { Estimate }
 
 // Only this file can make an Appraisal, so these claims hold for each one that the page shows.
@@ -21,7 +21,7 @@ pub type Appraisal {
     (other.car.damage is :structural | :flood) == (@car.damage is :structural | :flood)
   }
   // A comparison is marked as further away just when it's outside the usual limits.
-  claim every other in @comparisons { other.is_further == not is_comparable(@car, other.car) }
+  claim every other in @comparisons { other.is_further == not is_in_band(@car, other.car, :near) }
   // Each price is adjusted to this car's year, mileage and trim.
   claim every other in @comparisons { other.is_adjusted_to(@car) }
   // There's no verdict with too few comparisons, and there's always one with enough.

@@ -20,7 +20,7 @@ pub view CarCard(appraisal: Appraisal) {
       if appraisal.estimate is some(estimate) {
         <p class="gap"><b>{words.gap(estimate)}</b>" the usual {words.dollars(estimate.usual)}"</p>
         <PriceStrip estimate={estimate} prices={appraisal.prices()}/>
-        <p class="basis">{basis(appraisal)}</p>
+        <p class="basis">{compared_against(appraisal)}</p>
         if words.warning(appraisal) is some(warning) { <p class="dissent warning">{warning}</p> }
       } else {
         <p class="gap muted">{words.why_no_verdict(appraisal)}</p>
@@ -34,7 +34,8 @@ pub view CarCard(appraisal: Appraisal) {
   </li>
 }
 
-fn basis(appraisal: Appraisal) -> Text {
+// As in "Against 11 similar cars · you struck out 1".
+fn compared_against(appraisal: Appraisal) -> Text {
   kind = if appraisal.car.damage.is_serious { "similar damaged" } else { "similar" }
   changes = words.changes(appraisal)
   edits = changes.map(note => " · {note}").join("")

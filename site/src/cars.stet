@@ -27,7 +27,8 @@ pub table Damage | label: Str           | is_serious: Bool {
   flood          | "Flood damage"       | true
 }
 
-// What the seller adds. It may explain a price, but no estimate takes it into account.
+// What the seller adds. No price is adjusted for it, but a buyer can leave out every listing that
+// has it, which changes the estimates that those listings were part of.
 pub table Remark | label: Str          | is_drawback: Bool {
   one_owner      | "One owner"         | false
   serviced       | "Service records"   | false

@@ -1,6 +1,6 @@
 // How comparable cars' prices are adjusted and averaged.
 import ./cars { Car, Trim }
-import ./similarity { is_comparable }
+import ./similarity { is_in_band }
 
 // The rates are fixed. If they were fitted to the market, a car's own price and those of damaged
 // cars would find their way into every estimate.
@@ -47,10 +47,10 @@ spec fn drops_cents(dollars: Int, exact: Int, per_dollar: Int) -> Bool {
 }
 
 pub fn compare(car: Car, other: Car, is_struck: Bool) -> Comparison {
-  require is_comparable(car, other) or is_comparable(car, other, :further)
+  require is_in_band(car, other, :near) or is_in_band(car, other, :further)
 
   claim result.car == other and result.is_struck == is_struck
-  claim result.is_further == not is_comparable(car, other)
+  claim result.is_further == not is_in_band(car, other, :near)
   claim result.is_adjusted_to(car)
   claim result.adjusted == other.price + result.for_year + result.for_miles + result.for_trim
 
@@ -78,7 +78,7 @@ pub fn compare(car: Car, other: Car, is_struck: Bool) -> Comparison {
   for_miles = other.price * (other.miles - car.miles) * percent_per_10k_miles / (100 * 10_000)
   for_trim = other.price * (Int(car.trim) - Int(other.trim)) * percent_per_trim_level / 100
   adjusted = other.price + for_year + for_miles + for_trim
-  is_further = is_comparable(car, other, :further)
+  is_further = is_in_band(car, other, :further)
   Comparison { car: other, for_year, for_miles, for_trim, adjusted, is_struck, is_further }
 }
 

@@ -2,7 +2,7 @@
 import ./appraisals { appraise }
 import ./cars { Car }
 import ./left_out { LeftOut }
-import ./similarity { Band, comparables, is_comparable }
+import ./similarity { Band, comparables, is_in_band }
 
 // A seller can't sway a car's estimate with its own listing, at any price. Nor can a wreck sway a
 // sound car's, or a sound car make a wreck look like a bargain.
@@ -24,8 +24,8 @@ pub proof fn no_undue_influence(
 
   (rest_with, rest_without) = (left_out.remaining(with_it), left_out.remaining(without_it))
   prove every band: Band {
-    rest_with.filter(other => is_comparable(car, other, band))
-      == rest_without.filter(other => is_comparable(car, other, band))
+    rest_with.filter(other => is_in_band(car, other, band))
+      == rest_without.filter(other => is_in_band(car, other, band))
   }
 
   prove comparables(car, rest_with, looks_further) == comparables(car, rest_without, looks_further)

@@ -2,8 +2,7 @@
 import ./cars { Car }
 import ./left_out { LeftOut }
 import ./similarity {
-  Band, closest, closest_first, comparables, distance, further_places, is_comparable,
-  max_comparables,
+  Band, closest, closest_first, comparables, distance, further_places, is_in_band, max_comparables,
 }
 
 // Returns the cars to compare with, and those that are passed over.
@@ -28,7 +27,7 @@ pub fn choose(
 fn is_candidate(car: Car, other: Car, looks_further: Bool) -> Bool {
   // Most listings are of another model, and ruling those out first keeps the search quick.
   other.model == car.model
-    and (is_comparable(car, other) or (looks_further and is_comparable(car, other, :further)))
+    and (is_in_band(car, other, :near) or (looks_further and is_in_band(car, other, :further)))
 }
 
 // Returns the listings that are passed over for this car, closest first.
@@ -104,15 +103,15 @@ pub proof fn passed_over_would_return(
   would_return_to_band(car, back, market, left_out, :further, places)
 
   // Bringing back a listing that's further away leaves as many places for such listings.
-  if is_comparable(car, back, :further) {
+  if is_in_band(car, back, :further) {
     filters_agree(
       market,
       other => other == back or not left_out.has(other),
       other => not left_out.has(other),
-      other => is_comparable(car, other),
+      other => is_in_band(car, other, :near),
     )
-    prove with_it.filter(other => is_comparable(car, other))
-      == left_out.remaining(market).filter(other => is_comparable(car, other))
+    prove with_it.filter(other => is_in_band(car, other, :near))
+      == left_out.remaining(market).filter(other => is_in_band(car, other, :near))
     prove further_places(car, with_it, looks_further) == places
   }
 }
@@ -212,21 +211,21 @@ proof fn band_is_among_candidates(
   require band is :near or looks_further
 
   spec similar = market.filter(other => is_candidate(car, other, looks_further))
-  claim similar.filter(other => is_comparable(car, other, band))
-    == market.filter(other => is_comparable(car, other, band))
-  claim left_out.remaining(similar).filter(other => is_comparable(car, other, band))
-    == left_out.remaining(market).filter(other => is_comparable(car, other, band))
+  claim similar.filter(other => is_in_band(car, other, band))
+    == market.filter(other => is_in_band(car, other, band))
+  claim left_out.remaining(similar).filter(other => is_in_band(car, other, band))
+    == left_out.remaining(market).filter(other => is_in_band(car, other, band))
 
   narrowing(
     market,
     other => is_candidate(car, other, looks_further),
-    other => is_comparable(car, other, band),
+    other => is_in_band(car, other, band),
   )
   filters_in_any_order(
     market,
     other => is_candidate(car, other, looks_further),
     other => not left_out.has(other),
-    other => is_comparable(car, other, band),
+    other => is_in_band(car, other, band),
   )
 }
 

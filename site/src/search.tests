@@ -49,7 +49,10 @@ test "a gap in dollars ranks differently from one in percent, and no verdict com
 
 test "a budget that hides all of a car's comparisons leaves its estimate alone" {
   market = finches([7000, 9000, 9500, 10_000, 10_500, 11_000, 16_000])
-  strikes = Strikes { pairs: [Strike { car: 1, other: 7 }, Strike { car: 2, other: 3 }] }
+  strikes = Strikes {
+    pairs: [Strike { car_id: 1, other_id: 7 }, Strike { car_id: 2, other_id: 3 }],
+  }
+
   found = find(
     appraise_all(market, strikes, LeftOut {}, LookedFurther {}),
     Filters { budget: 7000 },

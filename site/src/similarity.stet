@@ -17,7 +17,8 @@ const miles_per_year = 12_000
 // ones.
 pub type Band = near | further
 
-pub fn is_comparable(car: Car, other: Car, band: Band = :near) -> Bool {
+// A listing is in at most one of a car's bands, and one in neither is never compared with it.
+pub fn is_in_band(car: Car, other: Car, band: Band) -> Bool {
   // The claims spell out README.md's numbers, so that a slip in a constant can't change both.
   spec is_near = car.year - 3 <= other.year <= car.year + 3
     and car.miles - 30_000 <= other.miles <= car.miles + 30_000
@@ -68,19 +69,19 @@ pub fn comparables(car: Car, market: [Car], looks_further: Bool = false) -> List
 // How many rows of a car's table are open to listings that are further away.
 pub fn further_places(car: Car, market: [Car], looks_further: Bool) -> Size {
   if not looks_further { return 0 }
-  near = market.count(other => is_comparable(car, other))
+  near = market.count(other => is_in_band(car, other, :near))
   if near < min_comparisons { further_table_size - near } else { 0 }
 }
 
 // Returns the band's cars that are most like this one, closest first. Ties keep the market's order.
 pub fn closest(car: Car, market: [Car], band: Band, places: Size) -> List<Car> {
-  claim every other in result { market.has(other) and is_comparable(car, other, band) }
-  claim result.size == min(places, market.count(other => is_comparable(car, other, band)))
+  claim every other in result { market.has(other) and is_in_band(car, other, band) }
+  claim result.size == min(places, market.count(other => is_in_band(car, other, band)))
   claim every i in 1..result.size { distance(car, result[i - 1]) <= distance(car, result[i]) }
 
   // No car is passed over for one that's less alike.
   claim every other in market {
-    if is_comparable(car, other, band) and not result.has(other) {
+    if is_in_band(car, other, band) and not result.has(other) {
       every chosen in result { distance(car, chosen) <= distance(car, other) }
     }
   }
@@ -94,7 +95,7 @@ pub fn closest(car: Car, market: [Car], band: Band, places: Size) -> List<Car> {
   }
 
   claim every other in market {
-    if is_comparable(car, other, band) and not result.has(other) {
+    if is_in_band(car, other, band) and not result.has(other) {
       every chosen in result { is_preferred(car, chosen, other, market) }
     }
   }
@@ -106,13 +107,13 @@ pub fn closest(car: Car, market: [Car], band: Band, places: Size) -> List<Car> {
 
 // Returns every car in the band, however many there are.
 pub fn closest_first(car: Car, market: [Car], band: Band) -> List<Car> {
-  claim is_permutation(result, market.filter(other => is_comparable(car, other, band)))
+  claim is_permutation(result, market.filter(other => is_in_band(car, other, band)))
   claim if market.all_distinct(other => other.id) { result.all_distinct(other => other.id) }
   claim every j in 0..result.size {
     every i in 0..j { is_preferred(car, result[i], result[j], market) }
   }
 
-  var similar = market.filter(other => is_comparable(car, other, band))
+  var similar = market.filter(other => is_in_band(car, other, band))
   similar.sort_by(other => distance(car, other))
   similar
 }

@@ -11,7 +11,7 @@ pub view VerdictPanel(appraisal: Appraisal) {
       <div>
         <dt>"Usual price"</dt>
         <dd id="usual">{appraisal.estimate.map(it => words.dollars(it.usual)) else "Unknown"}</dd>
-        <dd id="basis">{words.basis(appraisal)}</dd>
+        <dd id="basis">{words.usual_price_note(appraisal)}</dd>
       </div>
     </dl>
     <p class="outcome">

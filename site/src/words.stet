@@ -47,7 +47,7 @@ pub fn gap(estimate: Estimate) -> Text {
 }
 
 // What goes under the usual price on a car's screen.
-pub fn basis(appraisal: Appraisal) -> Text {
+pub fn usual_price_note(appraisal: Appraisal) -> Text {
   spec strikes = appraisal.comparisons.count(other => other.is_struck)
   claim if appraisal.before_strikes() is some(first) and strikes > 0 {
     result == "{dollars(first.usual)} before you struck out {strikes}"
