@@ -1,5 +1,5 @@
 // One car in the results.
-import router
+import ./addresses
 import ./appraisals { Appraisal }
 import ./badges { LeftOutBadge, Notes, VerdictBadge }
 import ./car_picture { CarPicture }
@@ -11,7 +11,7 @@ pub view CarCard(appraisal: Appraisal) {
 
   <li class="car panel" data-verdict={badges.tone(appraisal.estimate)}>
     <div class="details">
-      <h3><a href={router.with_current_query("/cars/{@car.id}")}>{@car.title()}</a></h3>
+      <h3><a href={addresses.of_car(@car)}>{@car.title()}</a></h3>
       <p class="facts">{words.facts(@car)}</p>
       <p class="pricing">
         <strong class="asking">{words.dollars(@car.price)}</strong>

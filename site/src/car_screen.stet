@@ -1,6 +1,7 @@
 // One car, with the comparisons behind its verdict.
 import icons { Icon }
 import router
+import ./addresses
 import ./app { Layout, NotFound }
 import ./badges { Notes }
 import ./car_picture { CarPicture }
@@ -27,8 +28,7 @@ view CarScreen(id: Int) at "/cars/{id}" in Layout {
 view Heading(car: Car) {
   <title>"{car.title()} · Used Cars Fairly Priced"</title>
 
-  // The search's query is carried from car to car, so that it's still there on the way back.
-  <button class="back link" on.click={router.return_to(router.with_current_query("/"))}>
+  <button class="back link" on.click={router.return_to(addresses.of_results())}>
     <Icon name={icons.arrow_left}/>"Back to results"
   </button>
   <header>

@@ -1,8 +1,8 @@
 // A car's comparisons, with the sums that adjust each one's price.
 import fields
 import icons { Icon }
-import router
 import extra/data_table { column }
+import ./addresses
 import ./appraisals { Appraisal }
 import ./badges { Notes }
 import ./cars { Car }
@@ -160,7 +160,7 @@ view CarCell(number: Int, car: Car, is_further: Bool, on.leave_out, ...div) {
   <div class="other" ...>
     <span class="index">{number}</span>
     <div>
-      <a href={router.with_current_query("/cars/{car.id}")}>{words.year_and_miles(car)}</a>
+      <a href={addresses.of_car(car)}>{words.year_and_miles(car)}</a>
       <div class="notes">
         <small>{car.trim.label}</small>
         if is_further { <span class="badge warning further">"Further away"</span> }

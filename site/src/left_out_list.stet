@@ -1,5 +1,5 @@
 // Listings that are left out, each with its reasons.
-import router
+import ./addresses
 import ./cars { Car }
 import ./market
 import ./words
@@ -10,9 +10,7 @@ pub view LeftOutList(cars: [Car], on.brought_back: Int, on.open) {
     for place, car in cars key car.id {
       <li>
         <div>
-          <a href={router.with_current_query("/cars/{car.id}")} on.click={on.open()}>
-            {car.title()}
-          </a>
+          <a href={addresses.of_car(car)} on.click={on.open()}>{car.title()}</a>
           <span>"{words.miles(car.miles)} · "<b class="price">{words.dollars(car.price)}</b></span>
           for reason in words.reasons(car, market.left_out) {
             <small class="reason">{reason}</small>

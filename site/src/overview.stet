@@ -1,5 +1,6 @@
 // All the cars that were found, at a glance.
 import router
+import ./addresses
 import ./appraisals { Appraisal }
 import ./badges { SeriousDamage }
 import ./chart { Chart }
@@ -29,7 +30,7 @@ pub view Overview(found: [Appraisal]) {
 view Pick(label: Str, appraisal: Appraisal) {
   <a
     class="pick"
-    href={router.with_current_query("/cars/{appraisal.car.id}")}
+    href={addresses.of_car(appraisal.car)}
     data-verdict={badges.tone(appraisal.estimate)}
   >
     <small>{label}</small>
@@ -52,7 +53,7 @@ view Scatter(cloud: Cloud) {
   fn open(event: PointerEvent) {
     named = if event.touch { none } else { @pointed }
     point = named else cloud.near(pixel_of(event)) else return
-    router.push(router.with_current_query("/cars/{point.car.id}"))
+    router.push(addresses.of_car(point.car))
   }
 
   <figure>
