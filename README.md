@@ -187,7 +187,7 @@ compiler couldn't prove safe are checked as the page runs.
 |-|-|
 | A listing is left out exactly while its remark is ticked or it's left out singly. Changing one such choice leaves the others alone. | left_out.stet |
 | A left-out listing is among no car's comparisons, and every estimate is as though it weren't listed. With nothing left out, the whole market is used. | appraisals.stet, fairness.stet |
-| A car's "Left out" list has exactly the left-out listings that would be its comparisons if brought back alone, closest first. If that list is empty, leaving out hasn't changed its comparisons. This too needs the ids to differ. | passing_over.stet, appraisals.stet |
+| A car's "Left out" list has exactly the left-out listings that would be its comparisons if brought back alone, closest first. If that list is empty, leaving out hasn't changed its comparisons. This too needs the ids to differ. | passing_over_proofs.stet, appraisals.stet |
 
 That "Bring all back" clears every choice, and that leaving out and bringing back never change a
 saved strike, are only tested.

@@ -3,6 +3,7 @@ import ./cars { Car }
 import ./comparisons { Comparison, average, compare }
 import ./left_out { LeftOut }
 import ./passing_over
+import ./selection
 import ./similarity { comparables, is_in_band, min_comparisons }
 import ./verdicts { Estimate }
 
@@ -71,7 +72,7 @@ pub fn appraise(
     any other in result.comparisons { not other.is_struck and other.adjusted < car.price }
   }
 
-  (chosen, passed_over) = passing_over.choose(car, market, left_out, looks_further)
+  (chosen, passed_over) = selection.select(car, market, left_out, looks_further)
   compared = chosen.map(other => compare(car, other, struck.has(other.id)))
   Appraisal {
     car,

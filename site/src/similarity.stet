@@ -1,4 +1,4 @@
-// Which cars a car is compared with.
+// Which listings are like a car, and in what order. selection.stet applies this to the market.
 import ./cars { Car }
 
 pub const max_years_apart = 3
