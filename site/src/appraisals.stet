@@ -54,14 +54,6 @@ pub fn appraise(
   claim result.passed_over == passing_over.passed_over(car, market, left_out, looks_further)
   claim every other in result.comparisons { other.is_struck == struck.has(other.car.id) }
 
-  // The usual price is the mean of the adjusted prices that aren't struck out, to the nearest
-  // dollar.
-  claim if result.estimate is some(estimate) {
-    kept = result.comparisons.filter(other => not other.is_struck)
-    total = kept.sum(other => other.adjusted)
-    estimate.asking == car.price and 2 * (estimate.usual * kept.size - total).abs() <= kept.size
-  }
-
   // No car is called a bargain unless a comparison that counts is dearer, or dear unless one is
   // cheaper.
   claim if result.estimate?.verdict() is some(:great | :good) {

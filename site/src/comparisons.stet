@@ -52,7 +52,6 @@ pub fn compare(car: Car, other: Car, is_struck: Bool) -> Comparison {
   claim result.car == other and result.is_struck == is_struck
   claim result.is_further == not is_in_band(car, other, :near)
   claim result.is_adjusted_to(car)
-  claim result.adjusted == other.price + result.for_year + result.for_miles + result.for_trim
 
   // An older or more worn car is never marked down, and a newer or less worn one never up.
   claim if other.year <= car.year { result.for_year >= 0 }

@@ -77,23 +77,16 @@ pub fn further_places(car: Car, market: [Car], looks_further: Bool) -> Size {
 pub fn closest(car: Car, market: [Car], band: Band, places: Size) -> List<Car> {
   claim every other in result { market.has(other) and is_in_band(car, other, band) }
   claim result.size == min(places, market.count(other => is_in_band(car, other, band)))
-  claim every i in 1..result.size { distance(car, result[i - 1]) <= distance(car, result[i]) }
-
-  // No car is passed over for one that's less alike.
-  claim every other in market {
-    if is_in_band(car, other, band) and not result.has(other) {
-      every chosen in result { distance(car, chosen) <= distance(car, other) }
-    }
-  }
 
   // No listing counts twice.
   claim if market.all_distinct(other => other.id) { result.all_distinct(other => other.id) }
 
-  // Of two that are as alike, the earlier listing comes first, and it gets the last place.
+  // The closer of two comes first. Of two that are as alike, the earlier listing does.
   claim every j in 0..result.size {
     every i in 0..j { is_preferred(car, result[i], result[j], market) }
   }
 
+  // No car misses a place for one that's less alike, or for one as alike that's listed later.
   claim every other in market {
     if is_in_band(car, other, band) and not result.has(other) {
       every chosen in result { is_preferred(car, chosen, other, market) }
