@@ -1,10 +1,11 @@
 // A car's usual price, together with the comparisons behind it.
 import ./cars { Car }
+import ./choices { Choices }
 import ./comparisons { Comparison, average, compare }
-import ./left_out { LeftOut }
 import ./passing_over
 import ./selection
 import ./similarity { comparables, is_in_band, min_comparisons }
+import ./strikes { Strike }
 import ./verdicts { Estimate }
 
 // Only this file can make an Appraisal, so these claims hold for each one that the page shows.
@@ -38,21 +39,19 @@ spec fn is_estimate_from(estimate: Estimate?, car: Car, kept: [Comparison]) -> B
   kept.size >= 5 and found.asking == car.price and -kept.size < twice_over <= kept.size
 }
 
-// `struck` has the ids of the comparisons that the buyer has struck out. They aren't replaced,
-// since the next car in line would be less alike than any of them. Those that are left out are.
-pub fn appraise(
-  car: Car,
-  market: [Car],
-  struck: [Int],
-  left_out: LeftOut = LeftOut {},
-  looks_further: Bool = false,
-) -> Appraisal {
+// A comparison that's struck out isn't replaced, since the next car in line would be less alike
+// than any of them. One that's left out is.
+pub fn appraise(car: Car, market: [Car], choices: Choices) -> Appraisal {
+  spec left_out = choices.left_out
+  spec is_looking = choices.looked_further.has(car.id)
   claim result.car == car and result.is_left_out == left_out.has(car)
   claim result.comparisons.map(other => other.car)
-    == comparables(car, left_out.remaining(market), looks_further)
+    == comparables(car, left_out.remaining(market), is_looking)
   claim every other in result.comparisons { not left_out.has(other.car) }
-  claim result.passed_over == passing_over.passed_over(car, market, left_out, looks_further)
-  claim every other in result.comparisons { other.is_struck == struck.has(other.car.id) }
+  claim result.passed_over == passing_over.passed_over(car, market, left_out, is_looking)
+  claim every other in result.comparisons {
+    other.is_struck == choices.strikes.pairs.has(Strike { car_id: car.id, other_id: other.car.id })
+  }
 
   // No car is called a bargain unless a comparison that counts is dearer, or dear unless one is
   // cheaper.
@@ -64,14 +63,15 @@ pub fn appraise(
     any other in result.comparisons { not other.is_struck and other.adjusted < car.price }
   }
 
-  (chosen, passed_over) = selection.select(car, market, left_out, looks_further)
+  (struck, looks_further) = (choices.strikes.for_car(car.id), choices.looked_further.has(car.id))
+  (chosen, passed_over) = selection.select(car, market, choices.left_out, looks_further)
   compared = chosen.map(other => compare(car, other, struck.has(other.id)))
   Appraisal {
     car,
     estimate: estimate_from(car, prices_that_count(compared)),
     comparisons: compared,
     passed_over,
-    is_left_out: left_out.has(car),
+    is_left_out: choices.left_out.has(car),
   }
 }
 

@@ -1,10 +1,11 @@
+import ./left_out { LeftOut }
 import ./made_up
-import ./samples { finch, finches }
+import ./samples { appraise_with, finch, finches }
 
 const seven = finches([7000, 9000, 9500, 10_000, 10_500, 11_000, 16_000])
 
 fn usual_of_first(market: [Car], struck: [Int] = []) -> Int? {
-  (try appraise(market[0], market, struck).estimate).usual
+  (try appraise_with(market[0], market, struck).estimate).usual
 }
 
 test "the usual price averages the other cars, and leaves out the car's own price" {
@@ -12,7 +13,7 @@ test "the usual price averages the other cars, and leaves out the car's own pric
 }
 
 test "a struck comparison stays in the list, and stops counting" {
-  appraisal = appraise(seven[0], seven, [7])
+  appraisal = appraise_with(seven[0], seven, [7])
   expect (appraisal.comparisons.size, appraisal.struck_count()) == (6, 1)
   expect appraisal.estimate == Estimate { asking: 7000, usual: 10_000 }
 }
@@ -36,13 +37,13 @@ test "a struck comparison isn't replaced by the thirteenth closest" {
 test "a wreck neither lowers its neighbors' usual price nor looks like a bargain beside them" {
   wreck = Car { ..finch(8, price: 2000), damage: :flood }
   expect usual_of_first(seven + [wreck]) == 11_000
-  expect appraise(wreck, seven + [wreck], []).estimate is none
+  expect appraise_with(wreck, seven + [wreck]).estimate is none
 }
 
 // Returns the ids of car 1's comparisons, and of the listings that are passed over for it.
 fn chosen_without(count: Int, singles: [Int]) -> (List<Int>, List<Int>) {
   market = finches(List.filled(count, 10_000))
-  found = appraise(market[0], market, [], LeftOut { singles: Set.of(singles) })
+  found = appraise_with(market[0], market, left_out: LeftOut { singles: Set.of(singles) })
   (found.comparisons.map(other => other.car.id), found.passed_over.map(other => other.id))
 }
 
@@ -56,9 +57,10 @@ test "leaving out car 374 changes just 18 estimates, and not its own" {
   (market, left_out) = (made_up.listings(), LeftOut { singles: Set.of([374]) })
   changed = market
     .filter(
-      car => appraise(car, market, [], left_out).estimate != appraise(car, market, []).estimate
+      car => appraise_with(car, market, left_out: left_out).estimate
+        != appraise_with(car, market).estimate
     )
     .map(car => car.id)
   expect changed.size == 18 and changed.has(993) and not changed.has(374)
-  expect appraise(market[992], market, []).estimate?.usual == 12_949
+  expect appraise_with(market[992], market).estimate?.usual == 12_949
 }

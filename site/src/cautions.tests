@@ -1,9 +1,8 @@
-import ./appraisals { appraise }
 import ./cars { Car, Trim }
-import ./samples { finch, finches }
+import ./samples { appraise_with, finch, finches }
 
 fn said_of(car: Car, market: [Car], struck: [Int] = []) -> List<Text> {
-  cautions_for(appraise(car, market, struck)).map(caution => caution.text)
+  cautions_for(appraise_with(car, market, struck)).map(caution => caution.text)
 }
 
 const alike = finches(List.filled(8, 10_000))

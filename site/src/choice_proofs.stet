@@ -1,27 +1,20 @@
-// What a buyer can count on when they strike out or restore a comparison, or look further. Nothing
-// calls these functions. Each acts out a press, and is proved to return true for any market and
-// strikes, whatever is left out.
+// Proofs of what a buyer can count on when they strike out or restore a comparison, or look
+// further. The page calls none of these functions. Each acts out a change of the buyer's choices,
+// and is proved to return true for any market, whatever they had chosen before.
 import ./appraisals { Appraisal, appraise }
 import ./cars { Car }
+import ./choices { Choices }
 import ./comparisons { Comparison }
-import ./left_out { LeftOut }
 import ./looked_further { LookedFurther }
 import ./strikes { Strikes }
 
-pub fn gives_what_was_foretold(
-  car: Car,
-  market: [Car],
-  left_out: LeftOut,
-  looks_further: Bool,
-  take strikes: Strikes,
-  at: Int,
-) -> Bool {
+pub fn gives_what_was_foretold(car: Car, market: [Car], take choices: Choices, at: Int) -> Bool {
   claim result
 
-  before = appraise(car, market, strikes.for_car(car.id), left_out, looks_further)
+  before = appraise(car, market, choices)
   pressed = before.comparisons.get(at) else return true
-  strikes.toggle(car, pressed)
-  after = appraise(car, market, strikes.for_car(car.id), left_out, looks_further)
+  choices.strikes.toggle(car, pressed)
+  after = appraise(car, market, choices)
   proof same_totals(
     before,
     after,
@@ -32,19 +25,13 @@ pub fn gives_what_was_foretold(
 }
 
 // The price "before you struck out" is the one with no strikes, and Restore all brings it back.
-pub fn restores_the_first_estimate(
-  car: Car,
-  market: [Car],
-  left_out: LeftOut,
-  looks_further: Bool,
-  take strikes: Strikes,
-) -> Bool {
+pub fn restores_the_first_estimate(car: Car, market: [Car], take choices: Choices) -> Bool {
   claim result
 
-  first = appraise(car, market, [], left_out, looks_further)
-  struck = appraise(car, market, strikes.for_car(car.id), left_out, looks_further)
-  strikes.restore_all(car.id)
-  restored = appraise(car, market, strikes.for_car(car.id), left_out, looks_further)
+  first = appraise(car, market, Choices { ..choices, strikes: Strikes {} })
+  struck = appraise(car, market, choices)
+  choices.strikes.restore_all(car.id)
+  restored = appraise(car, market, choices)
   proof same_totals(struck, first, _ => true, other => not other.is_struck)
   proof same_totals(restored, first, other => not other.is_struck, other => not other.is_struck)
   struck.before_strikes() == first.estimate and restored.estimate == first.estimate
@@ -55,31 +42,24 @@ pub fn leaves_other_cars_alone(
   pressed: Comparison,
   bystander: Car,
   market: [Car],
-  left_out: LeftOut,
-  looks_further: Bool,
-  take strikes: Strikes,
+  take choices: Choices,
 ) -> Bool {
   require bystander.id != car.id
   claim result
 
-  before = appraise(bystander, market, strikes.for_car(bystander.id), left_out, looks_further)
-  strikes.toggle(car, pressed)
-  after = appraise(bystander, market, strikes.for_car(bystander.id), left_out, looks_further)
+  before = appraise(bystander, market, choices)
+  choices.strikes.toggle(car, pressed)
+  after = appraise(bystander, market, choices)
   proof same_totals(before, after, other => not other.is_struck, other => not other.is_struck)
   after.estimate == before.estimate
 }
 
 // The rows that the car had stay as they were, and any others follow them and are marked.
-pub fn looking_further_keeps_every_row(
-  car: Car,
-  market: [Car],
-  struck: [Int],
-  left_out: LeftOut,
-) -> Bool {
+pub fn looking_further_keeps_every_row(car: Car, market: [Car], choices: Choices) -> Bool {
   claim result
 
-  before = appraise(car, market, struck, left_out).comparisons
-  after = appraise(car, market, struck, left_out, looks_further: true).comparisons
+  before = appraise(car, market, with_looking(choices, car, false)).comparisons
+  after = appraise(car, market, with_looking(choices, car, true)).comparisons
 
   after[..before.size] == before
     and before.all(other => not other.is_further)
@@ -91,50 +71,34 @@ pub fn looking_further_leaves_other_cars_alone(
   looks_further: Bool,
   bystander: Car,
   market: [Car],
-  struck: [Int],
-  left_out: LeftOut,
-  take further: LookedFurther,
+  choices: Choices,
 ) -> Bool {
   require bystander.id != car.id
   claim result
 
-  before = appraise(bystander, market, struck, left_out, further.has(bystander.id))
-  further.set(car.id, looks_further)
-  appraise(bystander, market, struck, left_out, further.has(bystander.id)).estimate
-    == before.estimate
+  appraise(bystander, market, with_looking(choices, car, looks_further)).estimate
+    == appraise(bystander, market, choices).estimate
 }
 
 // Until a buyer looks further, and once they stop, the estimate is the one within the usual limits.
-pub fn stopping_restores_the_estimate(
-  car: Car,
-  market: [Car],
-  struck: [Int],
-  left_out: LeftOut,
-  take further: LookedFurther,
-) -> Bool {
+pub fn stopping_restores_the_estimate(car: Car, market: [Car], choices: Choices) -> Bool {
   claim result
 
-  first = appraise(car, market, struck, left_out, LookedFurther {}.has(car.id))
-  further.set(car.id, false)
-  stopped = appraise(car, market, struck, left_out, further.has(car.id))
+  first = appraise(car, market, Choices { ..choices, looked_further: LookedFurther {} })
+  stopped = appraise(car, market, with_looking(choices, car, false))
   stopped.estimate == first.estimate and not stopped.has_further_rows()
 }
 
 // A car can look further just when it has fewer than five comparisons within the usual limits,
 // struck or not. With five, the choice does nothing.
-pub fn only_too_few_look_further(
-  car: Car,
-  market: [Car],
-  struck: [Int],
-  left_out: LeftOut,
-) -> Bool {
+pub fn only_too_few_look_further(car: Car, market: [Car], choices: Choices) -> Bool {
   claim result
 
-  before = appraise(car, market, struck, left_out)
-  after = appraise(car, market, struck, left_out, looks_further: true)
+  before = appraise(car, market, with_looking(choices, car, false))
+  after = appraise(car, market, with_looking(choices, car, true))
   is_short = before.comparisons.size < 5
   spec (xs, ys) = (before.comparisons, after.comparisons)
-  prove looking_further_keeps_every_row(car, market, struck, left_out)
+  prove looking_further_keeps_every_row(car, market, choices)
   prove ys == xs + ys[xs.size..]
   prove xs.count(other => not other.is_further) == xs.size
   prove ys[xs.size..].count(other => not other.is_further) == 0
@@ -149,6 +113,12 @@ pub fn only_too_few_look_further(
   before.can_look_further() == is_short
     and after.can_look_further() == is_short
     and (is_short or (after.estimate == before.estimate and not after.has_further_rows()))
+}
+
+// The choices after a press on this car's "Look further" or "Stop looking further".
+fn with_looking(take choices: Choices, car: Car, looks_further: Bool) -> Choices {
+  choices.looked_further.set(car.id, looks_further)
+  choices
 }
 
 // Two appraisals of a car against the same cars have the same adjusted prices. So picking the same

@@ -1,10 +1,9 @@
-import ./appraisals { appraise }
-import ./samples { finches }
+import ./samples { appraise_with, finches }
 
 // Car 1 is 23.0% below its usual price, and car 6 is 25.0% above.
 fn six_cars() -> Cloud {
   market = finches([8000, 10_000, 10_000, 10_000, 10_000, 12_000])
-  Cloud(market.map(car => appraise(car, market, [])))
+  Cloud(market.map(car => appraise_with(car, market)))
 }
 
 test "a cheap bargain is at the top left, and an overpriced car at the bottom right" {

@@ -1,6 +1,7 @@
 // What must never happen to a buyer, however the estimate is worked out.
 import ./appraisals { appraise }
 import ./cars { Car }
+import ./choices { Choices }
 import ./left_out { LeftOut }
 import ./similarity { Band, comparables, is_in_band }
 
@@ -13,15 +14,13 @@ pub proof fn no_undue_influence(
   after: [Car],
   with_it: [Car],
   without_it: [Car],
-  struck: [Int],
-  left_out: LeftOut,
-  looks_further: Bool,
+  choices: Choices,
 ) {
   require intruder.id == car.id or intruder.damage.is_serious != car.damage.is_serious
   require with_it == before + [intruder] + after and without_it == before + after
-  claim appraise(car, with_it, struck, left_out, looks_further).estimate
-    == appraise(car, without_it, struck, left_out, looks_further).estimate
+  claim appraise(car, with_it, choices).estimate == appraise(car, without_it, choices).estimate
 
+  (left_out, looks_further) = (choices.left_out, choices.looked_further.has(car.id))
   (rest_with, rest_without) = (left_out.remaining(with_it), left_out.remaining(without_it))
   prove every band: Band {
     rest_with.filter(other => is_in_band(car, other, band))
@@ -39,14 +38,13 @@ pub proof fn left_out_has_no_influence(
   after: [Car],
   with_it: [Car],
   without_it: [Car],
-  struck: [Int],
-  left_out: LeftOut,
-  looks_further: Bool,
+  choices: Choices,
 ) {
-  require left_out.has(gone)
+  require choices.left_out.has(gone)
   require with_it == before + [gone] + after and without_it == before + after
-  claim appraise(car, with_it, struck, left_out, looks_further).estimate
-    == appraise(car, without_it, struck, left_out, looks_further).estimate
+  claim appraise(car, with_it, choices).estimate == appraise(car, without_it, choices).estimate
+
+  (left_out, looks_further) = (choices.left_out, choices.looked_further.has(car.id))
 
   // The estimate depends only on the listings that remain, and those are the same.
   prove left_out.remaining(with_it) == left_out.remaining(without_it)
@@ -56,28 +54,18 @@ pub proof fn left_out_has_no_influence(
 
 // Leaving out does nothing else: the estimate is the one that the other listings give by
 // themselves.
-pub proof fn as_though_never_listed(
-  car: Car,
-  market: [Car],
-  struck: [Int],
-  left_out: LeftOut,
-  looks_further: Bool,
-) {
-  claim appraise(car, market, struck, left_out, looks_further).estimate
-    == appraise(car, left_out.remaining(market), struck, LeftOut {}, looks_further).estimate
+pub proof fn as_though_never_listed(car: Car, market: [Car], choices: Choices) {
+  spec rest = choices.left_out.remaining(market)
+  claim appraise(car, market, choices).estimate
+    == appraise(car, rest, Choices { ..choices, left_out: LeftOut {} }).estimate
 
-  rest = left_out.remaining(market)
   prove LeftOut {}.remaining(rest) == rest
 }
 
-pub proof fn nothing_left_out_changes_nothing(
-  car: Car,
-  market: [Car],
-  struck: [Int],
-  looks_further: Bool,
-) {
-  spec found = appraise(car, market, struck, LeftOut {}, looks_further)
-  claim found.comparisons.map(other => other.car) == comparables(car, market, looks_further)
+pub proof fn nothing_left_out_changes_nothing(car: Car, market: [Car], choices: Choices) {
+  spec found = appraise(car, market, Choices { ..choices, left_out: LeftOut {} })
+  claim found.comparisons.map(other => other.car)
+    == comparables(car, market, choices.looked_further.has(car.id))
   claim found.passed_over.is_empty() and not found.is_left_out
 
   prove every other: Car { not LeftOut {}.has(other) }

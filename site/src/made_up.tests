@@ -1,4 +1,4 @@
-import ./appraisals { appraise }
+import ./samples { appraise_with }
 import ./verdicts { Verdict }
 
 test "there are two thousand listings, each with its own id, and the same ones each time" {
@@ -16,7 +16,7 @@ test "every model is on sale, and every age up to the oldest" {
 test "damaged and undamaged cars each get every verdict, and sometimes none" {
   market = listings()
   outcomes = Set.of(
-    market.map(car => (car.damage.is_serious, appraise(car, market, []).estimate?.verdict()))
+    market.map(car => (car.damage.is_serious, appraise_with(car, market).estimate?.verdict()))
   )
   expect outcomes.size == 2 * (Verdict.all.size + 1)
 }

@@ -2,6 +2,7 @@
 import storage
 import ./appraisals { Appraisal, appraise }
 import ./cars { Car, Remark }
+import ./choices { Choices }
 import ./comparisons { Comparison }
 import ./left_out { LeftOut }
 import ./looked_further { LookedFurther }
@@ -23,22 +24,19 @@ pub live listings = made_up.listings()
 pub live left_out = @saved_left_out.value
 pub live looked_further = @saved_looked_further.value
 
-pub live appraised =
-  search.appraise_all(@listings, @saved_strikes.value, @left_out, @looked_further)
-
-pub fn appraisal_of(car: Car) -> Appraisal {
-  appraise(
-    car,
-    @listings,
-    @saved_strikes.value.for_car(car.id),
-    @left_out,
-    @looked_further.has(car.id),
-  )
+live choices = Choices {
+  strikes: @saved_strikes.value,
+  left_out: @left_out,
+  looked_further: @looked_further,
 }
+
+pub live appraised = search.appraise_all(@listings, @choices)
+
+pub fn appraisal_of(car: Car) -> Appraisal { appraise(car, @listings, @choices) }
 
 // The car's estimate with nothing left out or struck out.
 pub fn untouched_estimate(car: Car) -> Estimate? {
-  appraise(car, @listings, [], looks_further: @looked_further.has(car.id)).estimate
+  appraise(car, @listings, Choices { looked_further: @looked_further }).estimate
 }
 
 pub fn toggle(car: Car, other: Comparison) { @saved_strikes.change(it => it.toggle(car, other)) }

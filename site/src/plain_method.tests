@@ -1,10 +1,10 @@
 // A slow, plain version of the method in README.md, and tests that the page's answers match it.
 // It shares no code with the rules that it checks, so that one slip can't change both.
-import ./appraisals { appraise }
 import ./cars { Car, Damage, Remark, Trim }
 import ./left_out { LeftOut }
 import ./made_up
 import ./models
+import ./samples { appraise_with }
 
 table percent_over_base(trim: Trim) -> Int {
   :base    => 0
@@ -55,7 +55,7 @@ test "all two thousand estimates match the plain method, with and without strike
   market = made_up.listings()
   every_third = List.filled_by(each(0, 666), i => 3 * i)
   for car in market {
-    expect appraise(car, market, every_third).estimate?.usual
+    expect appraise_with(car, market, every_third).estimate?.usual
       == plain_usual_price(car, market, every_third)
   }
 }
@@ -79,7 +79,8 @@ test "any market's estimates match the plain method" (
   }
 
   for car in market {
-    expect appraise(car, market, struck).estimate?.usual == plain_usual_price(car, market, struck)
+    expect appraise_with(car, market, struck).estimate?.usual
+      == plain_usual_price(car, market, struck)
   }
 }
 
@@ -105,7 +106,7 @@ fn expect_plain_answers(
   }
 
   left_out = LeftOut { remarks: Set.of(remarks), singles: Set.of(singles) }
-  found = appraise(car, market, struck, left_out, looks_further)
+  found = appraise_with(car, market, struck, left_out, looks_further)
   expect found.comparisons.map(it => (it.car.id, Int(it.adjusted)))
     == plain_comparisons(car, rest, looks_further)
   expect found.estimate?.usual == plain_usual_price(car, rest, struck, looks_further)

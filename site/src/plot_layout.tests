@@ -1,18 +1,17 @@
-import ./appraisals { appraise }
 import ./cars { Remark }
 import ./left_out { LeftOut }
 import ./made_up
-import ./samples { finch, finches }
+import ./samples { appraise_with, finch, finches }
 
 // Leaving listings out gives a car other comparisons, and so another plot.
 const ticked: List<List<Remark>> = [[], [:customized], Remark.all]
 
 // Each car's appraisal, and for one that can look further, the appraisal that gives.
 fn appraisals_of(market: [Car], left_out: LeftOut) -> List<Appraisal> {
-  usual = market.map(car => appraise(car, market, [], left_out))
+  usual = market.map(car => appraise_with(car, market, left_out: left_out))
   further = usual
     .filter(it => it.can_look_further())
-    .map(it => appraise(it.car, market, [], left_out, looks_further: true))
+    .map(it => appraise_with(it.car, market, left_out: left_out, looks_further: true))
   usual + further
 }
 
@@ -80,7 +79,7 @@ test "by year, every mark is under its own year's label" {
 test "thirteen cars that are just alike are all parted, and a strike moves none of them" {
   market = finches(List.filled(13, 10_000))
   across = each(Across.miles, Across.year)
-  points = middles(appraise(finch(1), market, []), across, 160.0, 256.0)
+  points = middles(appraise_with(finch(1), market), across, 160.0, 256.0)
   expect points.size == 13 and not is_any_covered(points)
-  expect middles(appraise(finch(1), market, [2, 7]), across, 160.0, 256.0) == points
+  expect middles(appraise_with(finch(1), market, [2, 7]), across, 160.0, 256.0) == points
 }

@@ -2,10 +2,8 @@
 // only choose among finished appraisals.
 import ./appraisals { Appraisal, appraise }
 import ./cars { Car }
-import ./left_out { LeftOut }
-import ./looked_further { LookedFurther }
+import ./choices { Choices }
 import ./models { Body, Model }
-import ./strikes { Strikes }
 
 pub table DamageChoice | label: Str {
   include              | "Include"
@@ -72,16 +70,11 @@ fn is_within(amount: Int, limit: Limit?) -> Bool {
   amount <= most
 }
 
-pub fn appraise_all(
-  market: [Car],
-  strikes: Strikes,
-  left_out: LeftOut,
-  further: LookedFurther,
-) -> List<Appraisal> {
+pub fn appraise_all(market: [Car], choices: Choices) -> List<Appraisal> {
   // Every listing is kept, and in its place.
   claim result.map(found => found.car) == market
 
-  market.map(car => appraise(car, market, strikes.for_car(car.id), left_out, further.has(car.id)))
+  market.map(car => appraise(car, market, choices))
 }
 
 pub fn find(appraised: [Appraisal], filters: Filters, order: Order) -> List<Appraisal> {
@@ -127,38 +120,28 @@ spec fn may_precede(first: Appraisal, second: Appraisal, order: Order) -> Bool {
 // gives it.
 pub proof fn filters_never_alter_an_estimate(
   market: [Car],
-  strikes: Strikes,
-  left_out: LeftOut,
-  further: LookedFurther,
+  choices: Choices,
   filters: Filters,
   order: Order,
 ) {
-  claim every found in find(appraise_all(market, strikes, left_out, further), filters, order) {
-    found == appraise(
-      found.car,
-      market,
-      strikes.for_car(found.car.id),
-      left_out,
-      further.has(found.car.id),
-    )
+  claim every found in find(appraise_all(market, choices), filters, order) {
+    found == appraise(found.car, market, choices)
   }
 }
 
 // The results have each listing that the filters allow, once, and no other.
 pub proof fn every_allowed_listing_is_found_once(
   market: [Car],
-  strikes: Strikes,
-  left_out: LeftOut,
-  further: LookedFurther,
+  choices: Choices,
   filters: Filters,
   order: Order,
 ) {
   claim is_permutation(
-    find(appraise_all(market, strikes, left_out, further), filters, order).map(found => found.car),
+    find(appraise_all(market, choices), filters, order).map(found => found.car),
     market.filter(car => filters.allows(car)),
   )
 
-  appraised = appraise_all(market, strikes, left_out, further)
+  appraised = appraise_all(market, choices)
   allowed = appraised.filter(found => filters.allows(found.car))
   prove allowed.map(found => found.car)
     == appraised.map(found => found.car).filter(car => filters.allows(car))

@@ -1,5 +1,5 @@
 import ./samples { finch, finches }
-import ./strikes { Strike }
+import ./strikes { Strike, Strikes }
 
 const mixed: List<Car> = [
   finch(1, year: 2022, miles: 50_000, price: 15_000),
@@ -9,8 +9,7 @@ const mixed: List<Car> = [
 ]
 
 fn ids(market: [Car], filters: Filters = Filters {}, order: Order = :percent) -> List<Int> {
-  find(appraise_all(market, Strikes {}, LeftOut {}, LookedFurther {}), filters, order)
-    .map(found => found.car.id)
+  find(appraise_all(market, Choices {}), filters, order).map(found => found.car.id)
 }
 
 test "each limit lets in a car that's exactly on it, and none past it" {
@@ -53,10 +52,6 @@ test "a budget that hides all of a car's comparisons leaves its estimate alone" 
     pairs: [Strike { car_id: 1, other_id: 7 }, Strike { car_id: 2, other_id: 3 }],
   }
 
-  found = find(
-    appraise_all(market, strikes, LeftOut {}, LookedFurther {}),
-    Filters { budget: 7000 },
-    :percent,
-  )
+  found = find(appraise_all(market, Choices { strikes }), Filters { budget: 7000 }, :percent)
   expect found.map(it => it.estimate?.usual) == [some(10_000)]
 }

@@ -1,11 +1,10 @@
-import ./appraisals { appraise }
 import ./cars { Price }
-import ./samples { finch, finches }
+import ./samples { appraise_with, finch, finches }
 import ./verdicts { Verdict }
 
 // The verdict and the warning for a car at $10,000.
 fn judged(prices: [Price], struck: [Int] = []) -> (Verdict?, Text?) {
-  appraisal = appraise(finch(99), finches(prices), struck)
+  appraisal = appraise_with(finch(99), finches(prices), struck)
   (appraisal.estimate?.verdict(), warning(appraisal))
 }
 
@@ -31,7 +30,7 @@ test "a fair price has no warning, and nor has a car with no verdict" {
 test "looking further is told of last, and only if it found a car" {
   market = finches([9000, 9000]) + [finch(3, year: 2016)]
   left_out = LeftOut { singles: Set.of([2]) }
-  expect changes(appraise(finch(99), market, [3], left_out, looks_further: true))
+  expect changes(appraise_with(finch(99), market, [3], left_out, looks_further: true))
     == ["you struck out 1", "you left out 1", "you looked further"]
-  expect changes(appraise(finch(99), market[..2], [3], looks_further: true)) == []
+  expect changes(appraise_with(finch(99), market[..2], [3], looks_further: true)) == []
 }
