@@ -1,7 +1,7 @@
 // The frame around every screen.
 import icons { Icon }
 import ./car_screen
-import ./double_clicks
+import ./double_clicks { DoubleClickGuard }
 import ./method { Method }
 import ./search_screen
 import ./your_comparisons { YourComparisons }
@@ -19,12 +19,12 @@ pub view Layout(children: view()) {
       </div>
     </div>
   </header>
-  if @is_choosing { <YourComparisons on.close={@is_choosing = false}/> }
-  if @is_explaining { <Method on.close={@is_explaining = false}/> }
-  <div on.mount={double_clicks.drop_after_leaving()} on.mousedown={double_clicks.keep_focus(event)}>
+  <DoubleClickGuard>
+    if @is_choosing { <YourComparisons on.close={@is_choosing = false}/> }
+    if @is_explaining { <Method on.close={@is_explaining = false}/> }
     <main class="page">children()</main>
     <footer class="page">"Every car, make and price here is made up. Nothing is for sale."</footer>
-  </div>
+  </DoubleClickGuard>
 }
 
 view UnknownAddress() at else in Layout { <NotFound/> }

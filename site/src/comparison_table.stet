@@ -54,8 +54,7 @@ pub view ComparisonTable(appraisal: Appraisal, edit pointed: Int?) {
   live compared = appraisal.comparisons
   live rows = List.filled_by(@compared.size, i => row_for(i + 1, @compared[i]))
 
-  // A row is known by its car, so the one that moves up has new buttons, which ignore the second
-  // half of a double click.
+  // The rows are keyed by car, so that a double click acts once (see double_clicks.stet).
   live table = data_table.table(@rows, row => "{row.id}", columns, default_sort: "number")
 
   // `place` counts the rows as they're drawn, which may be sorted.

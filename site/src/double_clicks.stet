@@ -1,4 +1,13 @@
 // The second half of a double click lands on whatever the first half has put under the pointer.
+// There's a remedy for each thing that a first half can do.
+//
+// - It leads to another screen. `drop_after_leaving` then drops the second half altogether.
+// - It puts another control in its own place. Stet ignores a second half on that control, but only
+//   if it's a new element. So a list keys its rows by their cars, and a button that turns into its
+//   own undoing is a `TwoWayButton`.
+// - It hands the focus to another control. `keep_focus` stops the second half from taking it away.
+//
+// `DoubleClickGuard` applies the first and the last, so no other view has to.
 import browser
 import router
 
@@ -15,9 +24,26 @@ var is_stray = false
 
 var first_half: Press? = none
 
+// The page has one of these, round its screens and its dialogs.
+pub view DoubleClickGuard(children: view()) {
+  <div on.mount={drop_after_leaving()} on.mousedown={keep_focus(event)}>children()</div>
+}
+
+// A button that makes a choice, and then undoes it. Each change replaces its element, so it has to
+// take the focus back.
+pub view TwoWayButton(id: HtmlName, is_chosen: Bool, children: view(), on.change: Bool, ...button) {
+  fn press() {
+    on.change(not is_chosen)
+    Window.focus(id)
+  }
+
+  <button key={is_chosen} id={id} on.click={press()} ...>children()</button>
+}
+
 // After a press that leads to another screen, the rest of a double click or tap does nothing: it
 // presses nothing, selects nothing and leaves the focus alone.
-pub fn drop_after_leaving() {
+fn drop_after_leaving() {
+  // A handler in markup would only hear a press after the control under it had acted.
   window.on_pointerdown(event => @tap = tap_of(event), capture: true)
   window.on_mousedown(event => note_press(event), capture: true)
 
@@ -52,10 +78,8 @@ fn drop(event: MouseEvent) {
   event.stop_immediate_propagation()
 }
 
-// When a first half removes its row, the focus is given to a control nearby, and the second half
-// mustn't take it away again. A double click on words still selects them, since its first half
-// leaves no control focused.
-pub fn keep_focus(event: PointerEvent) {
+// A double click on words still selects them, since its first half leaves no control focused.
+fn keep_focus(event: PointerEvent) {
   if event.click_count > 1 and not Window.find(":is(a, button):focus", "").is_empty() {
     event.prevent_default()
   }

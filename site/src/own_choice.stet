@@ -2,24 +2,22 @@
 import icons { Icon }
 import ./badges { LeftOutBadge }
 import ./cars { Car }
+import ./double_clicks { TwoWayButton }
 import ./market
 import ./words
 
 pub view OwnChoice(car: Car) {
-  fn set(is_left_out: Bool) {
-    market.set_single(car, is_left_out)
-    Window.focus("own-choice")
-  }
+  live is_single = market.left_out.singles.has(car.id)
 
   <div class="own-choice">
-    // These are two buttons, so that the second half of a double click doesn't undo the first.
-    if market.left_out.singles.has(car.id) {
-      <button id="own-choice" class="small" on.click={set(false)}>"Bring back"</button>
-    } else {
-      <button id="own-choice" class="small" on.click={set(true)}>
-        <Icon name={icons.eye_off}/>"Leave out everywhere"
-      </button>
-    }
+    <TwoWayButton
+      id="own-choice"
+      class="small"
+      is_chosen={@is_single}
+      on.change={market.set_single(car, value)}
+    >
+      if @is_single { "Bring back" } else { <Icon name={icons.eye_off}/>"Leave out everywhere" }
+    </TwoWayButton>
     <p role="status">
       if market.left_out.has(car) { <LeftOutBadge/> }
       for reason in words.reasons(car, market.left_out) { <small class="reason">{reason}</small> }

@@ -1,7 +1,6 @@
 // Where the buyer says which listings count for no car.
 import widgets/dialog
 import ./cars { Remark }
-import ./double_clicks
 import ./left_out { LeftOut }
 import ./left_out_list { LeftOutList }
 import ./market
@@ -16,7 +15,7 @@ pub view YourComparisons(on.close) {
   }
 
   <dialog.Sheet side={:right} class="choices" aria-label="Your comparisons" on.close={on.close()}>
-    <div class="sections" on.mousedown={double_clicks.keep_focus(event)}>
+    <div class="sections">
       <hgroup>
         <h2 tabindex="-1" autofocus>"Your comparisons"</h2>
         <p>
