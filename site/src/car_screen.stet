@@ -53,8 +53,13 @@ view Workings(car: Car) {
       <CautionList appraisal={@appraisal}/>
     </div>
     <div class="evidence">
-      <ComparisonTable appraisal={@appraisal} pointed={edit @pointed}/>
-      <PassedOverPanel appraisal={@appraisal}/>
+      // When a press takes the last row from either of these, the other takes the focus.
+      <ComparisonTable
+        appraisal={@appraisal}
+        pointed={edit @pointed}
+        on.emptied={passed_over_panel.take_focus()}
+      />
+      <PassedOverPanel appraisal={@appraisal} on.emptied={comparison_table.take_focus(car)}/>
     </div>
   </div>
 }

@@ -10,6 +10,7 @@ import ./comparisons { Comparison }
 import ./further_choice { FurtherChoice }
 import ./market
 import ./pointing
+import ./row_focus
 import ./similarity {
   further_miles_apart, further_table_size, further_years_apart, max_miles_apart, max_years_apart,
 }
@@ -50,7 +51,7 @@ const columns = [
   data_table.actions_column("Strike out or restore", width: 104),
 ]
 
-pub view ComparisonTable(appraisal: Appraisal, edit pointed: Int?) {
+pub view ComparisonTable(appraisal: Appraisal, edit pointed: Int?, on.emptied) {
   live compared = appraisal.comparisons
   live rows = List.filled_by(@compared.size, i => row_for(i + 1, @compared[i]))
 
@@ -62,11 +63,7 @@ pub view ComparisonTable(appraisal: Appraisal, edit pointed: Int?) {
     market.set_single(other, true)
     pointing.leave(edit @pointed, other.id)
     rows_left = market.appraisal_of(appraisal.car).comparisons.size
-    if rows_left == 0 {
-      Window.focus_match("#passed-over a", 0)
-    } else {
-      Window.focus_match("td .leave-out", min(place, rows_left - 1))
-    }
+    if not row_focus.move_near(place, "td .leave-out", rows_left) { on.emptied() }
   }
 
   <section class="panel">
@@ -122,6 +119,11 @@ pub view ComparisonTable(appraisal: Appraisal, edit pointed: Int?) {
       }
     </data_table.Table>
   </section>
+}
+
+// The focus goes to the last row's link.
+pub fn take_focus(car: Car) {
+  Window.focus_match("tbody a", market.appraisal_of(car).comparisons.size - 1)
 }
 
 fn scope(appraisal: Appraisal) -> Text {

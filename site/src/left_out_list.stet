@@ -2,6 +2,7 @@
 import ./addresses
 import ./cars { Car }
 import ./market
+import ./row_focus
 import ./words
 
 // `on.brought_back` is given the place of the row whose "Bring back" was pressed.
@@ -32,3 +33,11 @@ pub view LeftOutList(cars: [Car], on.brought_back: Int, on.open) {
     }
   </ul>
 }
+
+// These two move the focus within the list that's in the element with this id. A row that has no
+// "Bring back" takes the focus on its link.
+pub fn focus_near(id: Str, place: Int, rows_left: Int) -> Bool {
+  row_focus.move_near(place, "#{id} :is(button, li:not(:has(button)) a)", rows_left)
+}
+
+pub fn focus_first_link(id: Str) { Window.focus_match("#{id} a", 0) }

@@ -58,12 +58,8 @@ view Singles(on.open) {
   live cars =
     market.left_out.singles.filter_map(id => market.listings.first_where(it => it.id == id))
 
-  fn focus_near(place: Int) {
-    if @cars.is_empty() {
-      Window.focus("singles")
-    } else {
-      Window.focus_match("#singles button", min(place, @cars.size - 1))
-    }
+  fn refocus(place: Int) {
+    if not left_out_list.focus_near("singles", place, @cars.size) { Window.focus("singles") }
   }
 
   <section id="singles" tabindex="-1" aria-label="Left out singly">
@@ -71,7 +67,7 @@ view Singles(on.open) {
     if @cars.is_empty() {
       <p>"None. Press “Leave out everywhere” on a car's screen, or on one of its comparisons."</p>
     } else {
-      <LeftOutList cars={@cars} on.brought_back={focus_near(value)} on.open={on.open()}/>
+      <LeftOutList cars={@cars} on.brought_back={refocus(value)} on.open={on.open()}/>
     }
   </section>
 }
