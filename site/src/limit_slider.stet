@@ -1,11 +1,7 @@
 // A slider for an upper limit, under bars that show how many cars each stop would let in.
+import ./finger { Finger }
 import ./histogram { Stops }
 import ./search { Limit }
-
-// The browser moves a slider as soon as a finger lands on it, though the finger may be about to
-// scroll. So the stop that it asks for is held until the finger goes sideways, or is lifted.
-data Landing { x: F64, y: F64, is_sideways: Bool = false, held: Int? = none }
-type Finger = free | landed(Landing) | scrolling
 
 pub view LimitSlider(
   label: Str,
@@ -15,45 +11,18 @@ pub view LimitSlider(
   describe: fn(Int) -> Text,
   on.change: Limit?,
 ) {
-  var finger = Finger.free
   live counts = stops.tally(amounts)
   live tallest = max(1, @counts.max() else 0)
   live position = limit else stops.last()
   live wording = limit.map(most => "Up to {describe(most)}") else "Any"
 
-  fn set(stop: Int) {
-    on.change(if stop < stops.last() { stop } else { none })
-  }
-
-  fn land(event: PointerEvent) {
-    landing = Landing { x: event.client_x, y: event.client_y }
-    @finger = if event.touch or event.pen { :landed(landing) } else { :free }
-  }
-
-  fn follow(event: PointerEvent) {
-    if edit @finger is :landed(landing) {
-      landing.is_sideways = (event.client_x - landing.x).abs() > (event.client_y - landing.y).abs()
-    }
-  }
-
-  fn slide(stop: Int) {
-    match @finger {
-      :scrolling => {}
-      :landed(landing) if not landing.is_sideways =>
-        @finger = :landed(Landing { ..landing, held: stop })
-      else => {
-        @finger = :free
-        set(stop)
-      }
-    }
-  }
-
-  fn lift() {
-    if @finger is :landed(landing) and landing.held is some(stop) { set(stop) }
-    @finger = :free
-  }
-
-  <div class="limit" on.pointermove={follow(event)}>
+  <Slider
+    label={label}
+    wording={@wording}
+    stops={stops}
+    position={@position}
+    on.change={on.change(if value < stops.last() { value } else { none })}
+  >
     <p><b>{label}</b><span class="wording">{@wording}</span></p>
     <div class="bars" aria-hidden="true">
       for i, count in @counts key i {
@@ -63,22 +32,43 @@ pub view LimitSlider(
         ></span>
       }
     </div>
+  </Slider>
+}
+
+// A range input, under its `children`, that a scrolling finger doesn't set. finger.stet says how.
+view Slider(
+  label: Str,
+  wording: Str,
+  stops: Stops,
+  position: Int,
+  children: view(),
+  on.change: Int,
+) {
+  var finger = Finger.free
+
+  fn set(stop: Int?) {
+    if stop is some(reached) { on.change(reached) }
+  }
+
+  // Stet captures the pointer for an element that hears both pointerdown and pointermove. Hearing
+  // the moves out here leaves the input's dragging to the browser.
+  <div class="limit" on.pointermove={@finger.move_to(event.client_x, event.client_y)}>
+    children()
     <input
       type="range"
       aria-label={label}
-      aria-valuetext={@wording}
+      aria-valuetext={wording}
       min={stops.step}
       max={stops.last()}
       step={stops.step}
-      value={@position}
-      on.input={slide(value)}
-      on.pointerdown={land(event)}
-      on.pointerup={lift()}
-      on.pointercancel={if @finger is :landed(_) { @finger = :scrolling }}
-      // A scroll stops the pointer's events, even those of another finger that lands meanwhile.
-      on.touchstart={if @finger is :free { @finger = :scrolling }}
-      on.touchend={@finger = :free}
-      on.touchcancel={@finger = :free}
+      value={position}
+      on.input={set(@finger.slide(value))}
+      on.pointerdown={@finger.land(event.client_x, event.client_y, not (event.touch or event.pen))}
+      on.pointerup={set(@finger.lift())}
+      on.pointercancel={@finger.cancel()}
+      on.touchstart={@finger.begin_touch()}
+      on.touchend={@finger.end_touch()}
+      on.touchcancel={@finger.end_touch()}
     />
   </div>
 }
