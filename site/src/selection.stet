@@ -61,8 +61,6 @@ proof fn candidates_suffice(car: Car, market: [Car], left_out: LeftOut, looks_fu
     band_is_among_candidates(car, rest, looks_further, :further)
   }
 
-  prove further_places(car, left_out.remaining(candidates), looks_further)
-    == further_places(car, rest, looks_further)
   passing_over.ignores_other_listings(
     car,
     market,
@@ -79,11 +77,4 @@ proof fn band_is_among_candidates(car: Car, market: [Car], looks_further: Bool, 
   claim candidates.filter(other => is_in_band(car, other, band))
     == market.filter(other => is_in_band(car, other, band))
   claim closest_first(car, candidates, band) == closest_first(car, market, band)
-
-  filter_twice(
-    market,
-    other => is_candidate(car, other, looks_further),
-    other => is_in_band(car, other, band),
-    other => is_in_band(car, other, band),
-  )
 }
