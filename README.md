@@ -1,132 +1,157 @@
 # Used Cars Fairly Priced
 
-The cheapest car on a list is often just the oldest. This page ranks 2,000 made-up listings by how
-far each falls below comparable cars, and shows the comparisons behind every verdict. It runs in the
-browser, with no server. It's written in Stet, whose pages are experimental, and it has been tried
-only in Chromium.
+The cheapest car on a list is often just the oldest. This page helps a buyer to find a car that's
+cheap for what it is. It works out a usual price for each of 2,000 made-up listings from similar
+cars, ranks them by how far they fall below it, and shows the comparisons behind every verdict. A
+buyer who thinks that a comparison is a poor one can strike it out, and watch the estimate change.
 
-- **Search** by body, budget, age, mileage, model and damage, and sort by the gap in percent or in
-  dollars. The search is kept in the address, so it can be bookmarked or shared.
-- **Open a car** from its card, or from its dot on the chart, to see its comparisons plotted and
-  each one's adjustment worked out. Marks that might cover each other are nudged sideways, and a
-  line joins each to its true mileage. Their prices are never moved.
-- **Strike out** a poor comparison by its dot or its row, and the estimate follows. Your strikes are
-  kept in your browser, count in the ranking, and change only that one car's estimate.
-- **Leave out** listings that shouldn't count for any car, by their seller's remark in "Your
-  comparisons", or singly with "Leave out everywhere". The next closest cars take their places.
-- **Look further** for a car with too few comparisons, to get a rougher estimate from listings up to
-  4 years and 60,000 miles apart.
+The page runs in the browser, with no server. It's written in Stet, whose pages are experimental,
+and it has been tried only in Chromium.
+
+## Running it
+
+You need `stet`, and node 22.15 or later. The tests also need chromium and python3 on the PATH.
 
 ```sh
-stet run --watch     # serves the page
+stet run --watch     # serves the page, and follows your edits
 stet prove           # proves the claims
-stet test            # runs the tests, some of them in Chromium
-stet test --scripts  # also runs those in test/, which need python3 and chromium on the PATH
-stet release         # writes the site to site/dist
+stet test            # runs the tests, which takes several minutes
+stet test --scripts  # also runs the scripts in test/
+stet release         # proves, tests, and writes the site to site/dist
 ```
 
 A host has to serve the site at its top, and answer addresses such as `/cars/49` with index.html.
 
-## How a verdict is reached
+## An example
 
-The brief leaves these numbers open. The rate for trim is the owner's, and the rest are our choices.
+1. Run `stet run --watch` in this folder, and open http://127.0.0.1:8080. The page lists 2,000 cars.
+2. In the filters, set Model to "Arlo Pip". The first card is a 2021 Arlo Pip at $7,300.
+3. Press that card. The car is a "Great price", at "$2,394 (25%) below the usual price". Its usual
+   price is $9,694, which is the average of the 12 adjusted prices in the table.
+4. Row 9 has Premium trim, and this car has only Base. Press that row's "Strike out". The usual
+   price falls to $9,639, and the line under it says "$9,694 before you struck out 1".
+5. Your browser keeps the strike, so press "Restore all" to return to $9,694.
 
-1. A car's comparisons are the closest 12 listings of the same model, within 3 years and 30,000
-   miles. A year apart counts as 12,000 miles apart, and ties go to the earlier listing. Trim plays
-   no part in this. They're chosen as though the listings that are left out weren't there. A
-   buyer can widen the limits for a car with too few, as "Looking further" says below.
-2. Each one's price goes up by 7% for every year that it's older, 3% for every 10,000 miles more
-   that it has done, and 5% for every level that its trim is lower: Base, Comfort, Premium. It goes
-   down as much if it's newer, less driven or of a higher trim. All three adjustments are shares of
-   its own asking price, and each drops its cents, so +$699.93 is +$699 and −$699.93 is −$699. Two
-   levels of trim are one adjustment of 10%.
-3. The usual price is the average of those that aren't struck out, to the nearest dollar, and half a
-   dollar goes up. A struck car isn't replaced.
-4. The gap is a share of the usual price, to the nearest whole percent, so 4.5% either way is 5%. A
-   price is *good* from 5% below usual and *great* from 12%, *high* from 5% above and *overpriced*
-   from 12%, and otherwise *fair*.
+## The rules
 
-Structural and flood damage are serious, and a cosmetic repair isn't. The two serious kinds are
-compared with each other, since parting them would leave more cars with no verdict. Nothing is
-adjusted for a seller's remark. Ages are counted from 2027.
+### How a verdict is reached
 
-One odd price can pull an average, so a car's screen says when its verdict hangs on a single
-comparison. Its card warns when more than half of the adjusted prices that count are below a good or
-great price ("But 7 of these 12 are cheaper"), or above a high or overpriced one ("But 6 of these 11
-cost more"). An equal price is on neither side. The warning changes no verdict and no ranking.
+1. **Find similar cars.** A car's comparisons are the closest 12 other listings of the same model,
+   within 3 years and 30,000 miles, closest first. A year apart counts as 12,000 miles apart, ties
+   go to the earlier listing, and trim plays no part. Cars with serious damage are compared only
+   with each other. Structural and flood damage both count as serious, since parting them would
+   leave more cars with no verdict. A cosmetic repair doesn't.
+2. **Adjust their prices.** Each one's price goes up by 7% for every year that it's older, 3% for
+   every 10,000 miles more that it has done, and 5% for every level that its trim is lower. It goes
+   down as much if it's newer, less driven or of a higher trim. The levels are Base, Comfort and
+   Premium, and two levels are one adjustment of 10%. All three adjustments are shares of its own
+   asking price, and each drops its cents, so +$699.93 is +$699 and −$699.93 is −$699. Nothing is
+   adjusted for a seller's remark.
+3. **Take the average.** The usual price is the average of the adjusted prices that aren't struck
+   out, to the nearest dollar, and half a dollar goes up. With fewer than 5, there's no verdict.
+4. **Measure the gap.** The gap is a share of the usual price, to the nearest whole percent, so 4.5%
+   either way is 5%. A price is *good* from 5% below usual and *great* from 12%. It's *high* from 5%
+   above and *overpriced* from 12%. Any other price is *fair*.
 
-## Leaving out, and striking out
+One odd price can pull an average, so a car's screen gives a caution when one more strike could
+change its verdict or take it away. Its card gives a warning when more than half of the adjusted
+prices that count are below a good or great price ("But 7 of these 12 are cheaper"), or above a high
+or overpriced one ("But 6 of these 11 cost more"). An equal price is on neither side. The warning
+changes no verdict and no ranking.
 
-| | Strike out | Leave out |
-|-|-|-|
-| Changes | one car's estimate | every estimate that the listing was part of |
-| Its place | stays empty | goes to the next closest car, within the same limits |
-| Undone by | Restore, or Restore all | unticking its remark, Bring back, or Bring all back |
+### Searching
 
-- A listing is left out while its remark is ticked, or while it's left out singly. Undoing one leaves
-  the other, and "Bring all back" clears both. Nothing is left out at first.
-- These choices are kept in the browser, as strikes are, and tabs share them. They aren't in the
-  address, and the filters' Reset leaves them.
+- A buyer can filter by body, budget, age, mileage, model and damage, which never alters an
+  estimate. Ages are counted from 2027. The budget goes to $60,000 in steps of $1,000, then to Any.
+- The results can be sorted by the gap in percent or in dollars, or by price, age or mileage. Ties
+  keep the listings' order. By gap, cars with no verdict come last.
+- The search is kept in the address, so it can be bookmarked or shared. A negative budget, age or
+  mileage there counts as Any, and zero is a limit.
+- With bodies chosen, the Model list offers Any and their models alone. A model that's already
+  chosen stays chosen and listed, so that the buyer sees why nothing is found.
+- "Furthest below usual", "Cheapest" and the chart's callout tell of the buyer's choices, and so
+  does a card that has a verdict. They say "you struck out N" for a car with strikes, then "you left
+  out N" for one with listings passed over, and last "you looked further" for one with a "Further
+  away" row.
+
+### Changing the comparisons
+
+A buyer has three ways to change a car's comparisons, and each counts in the ranking. These choices
+are kept in the browser, and its tabs share them. They aren't in the address, and the filters' Reset
+leaves them alone.
+
+**Striking out** a comparison, by its dot or its row, changes just that one car's estimate. Nothing
+takes its place. "Restore" undoes one strike, and "Restore all" undoes all of that car's.
+
+- Pointing at a comparison foretells the price that a press would give. That's for the comparison
+  that the pointer or the keyboard came to last.
+- A strike stays with its two cars, whatever their row. Leaving out, bringing back and looking
+  further never change it. While the struck car isn't among the comparisons, the strike is *hidden*.
+  It's neither shown nor counted, and it returns with that car.
+- "Restore all" clears hidden strikes too, and brings no listing back. It's disabled while no row is
+  struck.
+- The price "before you struck out" is what the present comparisons give with no strikes.
+
+**Leaving out** a listing changes every estimate that it was part of. Comparisons are then chosen as
+though it weren't listed, so the next closest car within the same limits takes its place.
+
+- A listing is left out while its seller's remark is ticked in "Your comparisons", or while it's
+  left out singly with "Leave out everywhere". Unticking undoes the first, "Bring back" undoes the
+  second, and each leaves the other. "Bring all back" clears both. Nothing is left out at first.
 - "Your comparisons" lists the cars left out singly in the order that they were.
 - A left-out listing stays in the results with its own verdict, and says "Left out of comparisons".
   Its screen says why. One that's left out by its remark can still be left out singly there.
 - A listing is *passed over* for a car if it's left out, and would be among that car's comparisons
-  were it alone brought back. So a car can have more than 12. Its screen lists them under "Left out",
-  closest first, doesn't plot them, and gives the price "With nothing left out or struck out". They
-  are the N in "you left out N", and with too few cars they make the wording "similar cars left".
-- A strike stays with its two cars, whatever their row, and leaving out or bringing back never
-  changes it. While the struck car isn't among the comparisons, the strike is neither shown nor
-  counted. The price "before you struck out" is from the present comparisons.
-- "Restore all" clears that car's hidden strikes too, and brings no listing back. It's disabled while
-  no row is struck, since a hidden strike isn't shown.
-- When a press removes its own row, the focus goes to the row that's now in its place, or else to the
-  nearest one. A double click acts once, and leaves the focus there.
+  were it alone brought back, even as a "Further away" row. So a car can have more than 12. Its
+  screen lists them under "Left out", closest first, and doesn't plot them. If it has too few cars
+  for a verdict, the wording becomes "similar cars left".
+- Such a screen also gives the price "With nothing left out or struck out", which keeps any choice
+  to look further.
 
-## Looking further
+**Looking further** gives a rougher estimate for one car that has too few comparisons.
 
-- A car with fewer than 5 comparisons within the usual limits, counting struck ones, has a "Look
+- A car with fewer than 5 comparisons within the limits of step 1, counting struck ones, has a "Look
   further" button above its table. That fills the table up to 8 rows with the closest other listings
-  of the same model, within 4 years and 60,000 miles, inclusive. They follow the usual rows, closest
-  first, with closeness and ties as in step 1. If there are none, it says "Nothing further was found."
-- **Only the years and the miles are widened.** Cars with serious damage are still compared only with
-  each other. Nor is a car its own comparison, and a listing that's left out stays out.
+  within 4 years and 60,000 miles, inclusive. They follow the usual rows, closest first. If there
+  are none, it says "Nothing further was found."
+- Only the years and the miles are widened. The rest of step 1 still holds, a listing that's left
+  out stays out, and a verdict still needs 5.
 - Each new row is marked "Further away", and is adjusted, plotted, averaged, struck out and left out
-  like any other. Its price may move by up to 56%. A verdict still needs 5, and counts in the ranking.
-- With any such row, a verdict comes with "This is a rough estimate, since you looked further."
-- "Stop looking further" removes those rows. Their strikes are hidden, and return with them, unless
-  "Restore all" has cleared them meanwhile. A double click acts once, and the button keeps the focus.
-- The choice is that one car's. It's kept in the browser as strikes are, and only that button clears
-  it. While the car has 5 comparisons within the usual limits, the choice does nothing and there's no
-  button. So leaving listings out can bring the button, and bringing them back can take it away.
-- While a buyer looks further, a left-out listing that would be a "Further away" row is passed over
-  too. The price "With nothing left out or struck out" keeps the choice to look further.
+  like any other. With any such row, a verdict comes with "This is a rough estimate, since you
+  looked further."
+- "Stop looking further" removes those rows, and nothing else clears the choice. While the car has 5
+  comparisons within the usual limits, the choice does nothing and there's no button. So leaving
+  listings out can bring the button, and bringing them back can take it away.
 
-## The filters and the charts
+### The charts
 
-- The budget goes to $60,000 in steps of $1,000, and then to Any.
-- A swipe that scrolls changes no filter, even if it begins on a slider. A finger sets a slider once
-  it moves sideways, or when it's lifted from a tap on the track.
-- A negative budget, age or mileage in the address counts as Any. Zero is a limit.
-- With bodies chosen, the Model list offers Any and their models alone. A model that's already
-  chosen stays chosen and listed, so that the buyer sees why nothing is found.
-- "Furthest below usual", "Cheapest" and the chart's callout add "you struck out N" for a car with
-  strikes, then "you left out N" for one with listings passed over, and last "you looked further"
-  for one with a "Further away" row. So does a card that has a verdict.
-- While the chart's callout shows, a click opens the car that it names. A tap opens the nearest dot's.
+- A car can be opened from its card, or from its dot on the search's chart. While the chart's
+  callout shows, a click opens the car that it names. A tap opens the nearest dot's.
 - The callout stays inside the window's width, from 320 pixels up. It's beside its dot, or over or
   under it where the chart is narrow.
-- A plot's dots may partly overlap, and a wide screen gets a phone's nudges.
+- A car's screen plots its comparisons, and works out each one's adjustments. Marks that might cover
+  each other are nudged sideways, and a line joins each to its true mileage. Their prices are never
+  moved. Dots may still partly overlap, and a wide screen gets a phone's nudges.
 - The labels across a chart never touch. Where there's no room, a year with few cars loses its
   label, and so does every second price or mileage. Each year that's shown is under its own cars.
 - In a high-contrast theme, a car's plot, the chosen bodies and the sliders' bars take the theme's
   colors. A struck dot is hollow, and the bars past a limit are fainter.
 
-## Double clicks
+### Presses and the focus
 
-- A double click or tap on a link, or on anything else that leads to another screen, acts once. Its
-  second half presses nothing, selects nothing and leaves the focus alone, and one Back returns.
+- When a press removes its own row, the focus goes to the row that's now in its place, or else to
+  the nearest one. "Look further" and a car's own "Leave out everywhere" keep the focus as they
+  change.
+- On a car's screen, the control that has the focus is in view, and a strike moves neither the plot
+  nor the rows.
+- A double click or tap acts once if it removes its row, leaves out or brings back the car on the
+  screen, or starts or stops looking further. The focus stays where its first half put it.
+- One on a link, or on anything else that leads to another screen, acts once too. Its second half
+  presses nothing, selects nothing and leaves the focus alone, and one Back returns.
 - The browser says which clicks are a pair. Two taps are also a pair if they're within half a second
   and 30 pixels of each other. Any other press acts, however soon it comes.
+- A swipe that scrolls changes no filter, even if it begins on a slider. A finger sets a slider once
+  it moves sideways, or when it's lifted from a tap on the track.
 
 ## Known limits
 
@@ -136,120 +161,88 @@ cost more"). An equal price is on neither side. The warning changes no verdict a
 - A two-finger swipe that begins on a slider may set it, and not scroll.
 - The page needs a window at least 20 rem wide. In a narrower one, a callout may spill its words.
 
-## The rules, and what's proved
+## What's proved
 
-These rules are proved for any listings, filters and strikes, whatever is left out and whether or not
-the buyer looks further. The proofs cover the calculations, and not the screens that use them. So it's
-only tested that:
+Stet proves these for any listings, any filters and any of the buyer's choices. The proofs cover the
+calculations, and not the screens that use them. Nor do they show that a calculation never stops
+with an error, since indexes, sums and ranges that couldn't be proved safe are checked as it runs.
 
-- each screen uses the whole market, with the buyer's own filters and saved choices;
-- each button acts on the right car, and the browser keeps the change;
-- the answers are shown correctly, including amounts, verdicts' names and colors, and warnings.
-
-Nor is it proved that a calculation never stops with an error. Indexes, sums and ranges that the
-compiler couldn't prove safe are checked as the page runs.
-
-| Choosing the comparisons | Claims in site/src |
+| Comparisons and verdicts | Claims in site/src |
 |-|-|
-| A car is never among its own comparisons. | appraisals.stet |
-| Cars with serious damage are compared only with each other. | appraisals.stet |
+| The comparisons are exactly those of step 1, in its order. So a car is never among its own, and cars with serious damage are compared only with each other. | similarity.stet, appraisals.stet |
 | A car's own listing can't sway its estimate. Nor can a wreck sway a sound car's, or a sound car a wreck's. | fairness.stet |
-| The comparisons are exactly those of step 1, closest first, and a tie goes to the earlier listing. | similarity.stet |
 | No listing counts twice for one car. This needs the listings' ids to differ, and the page's 2,000 do. | similarity.stet, made_up.stet |
-
-| Prices and verdicts | Claims in site/src |
-|-|-|
-| Each comparison's price is adjusted for year, mileage and trim, as in step 2. | comparisons.stet, appraisals.stet |
-| An adjustment never goes the wrong way. Together they move a price by at most 40%, or 56% for a "Further away" row. | comparisons.stet |
-| The usual price is the average of the adjusted prices that aren't struck out, rounded as in step 3. | appraisals.stet |
-| There's a verdict if 5 or more comparisons aren't struck out, and none with fewer. | appraisals.stet |
-| The gap has the right dollars and percentage, above or below. The verdicts begin at the percentages of step 4. | verdicts.stet, words.stet |
+| Each price is adjusted as step 2 says. An adjustment never goes the wrong way, and together they move a price by at most 40%, or 56% for a "Further away" row. | comparisons.stet, appraisals.stet |
+| The usual price is the average of step 3, and is missing only when that step says so. | appraisals.stet |
+| The gap has the right dollars and percentage, above or below, and the verdicts begin where step 4 says. | verdicts.stet, words.stet |
 | A good or great price is below at least one of the adjusted prices that count. A high or overpriced one is above at least one. | appraisals.stet |
-| A car gets a warning, with the right counts, exactly when more than half of those prices are against its verdict. | words.stet |
-| A car gets a caution exactly when one more strike could change its verdict or take it away. Which comparison it names is only tested. | cautions.stet |
+| A card's warning comes exactly when it should, with the right counts. So does a screen's caution, though which comparison it names is only tested. | words.stet, cautions.stet |
 
 | Searching and plotting | Claims in site/src |
 |-|-|
-| Filtering and sorting never alter an estimate. | search.stet |
-| The results have every listing that passes the filters, once, and no other. | search.stet |
-| The results are in the chosen order, and ties keep the listings' order. By gap, cars with no verdict come last. | search.stet |
-| The Model list has the chosen bodies' models and the chosen model. With no body chosen, it has them all. | search.stet |
+| Whatever the filters and the order, a car has the estimate that the whole market gives it. | search.stet |
+| The results have every listing that passes the filters, once, and no other. They're in the chosen order, ties included. | search.stet |
+| The Model list has just the models that it should. | search.stet |
 | By mileage, nudging puts the numbered dots and the car's diamond at least 16 pixels apart, across or up. The rings for asking prices aren't nudged, and can be hidden. Where the dots start, and how far they move, are only tested. | crowding.stet |
 
-| Striking out | Claims in site/src |
+| The buyer's choices | Claims in site/src |
 |-|-|
-| Striking out or restoring a comparison changes no other strike, and no other car's estimate. | strikes.stet, choice_proofs.stet |
-| A strike stays with the listing that was struck, whichever row it moves to. | appraisals.stet |
-| Striking out or restoring gives the price that was foretold, or no verdict if that was foretold, unless another tab changes something in between. | choice_proofs.stet, words.stet |
-| The price "before you struck out" is what the present comparisons give with no strikes. "Restore all" brings it back. | choice_proofs.stet, words.stet |
-
-| Leaving out | Claims in site/src |
-|-|-|
-| A listing is left out exactly while its remark is ticked or it's left out singly. Changing one such choice leaves the others alone. | left_out.stet |
-| A left-out listing is among no car's comparisons, and every estimate is as though it weren't listed. With nothing left out, the whole market is used. | appraisals.stet, fairness.stet |
-| A car's "Left out" list has exactly the left-out listings that would be its comparisons if brought back alone, closest first. If that list is empty, leaving out hasn't changed its comparisons. This too needs the ids to differ. | passing_over_proofs.stet, appraisals.stet |
-
-That "Bring all back" clears every choice, and that leaving out and bringing back never change a
-saved strike, are only tested.
-
-| Looking further | Claims in site/src |
-|-|-|
-| A car can look further exactly when it has fewer than 5 comparisons within the usual limits, counting struck ones. With 5 or more, the choice changes nothing. | choice_proofs.stet |
-| It fills the table up to 8 rows with the closest other listings within 4 years and 60,000 miles, and widens no other rule. Only the added rows count as "Further away". | similarity.stet, appraisals.stet |
-| It keeps every comparison that the car had, with its place, its sums and its strike. | choice_proofs.stet |
-| Looking further, or stopping, changes no other car's choice or estimate. | choice_proofs.stet, looked_further.stet |
-| Until a buyer looks further, and once they stop, the estimate comes from step 1's comparisons alone. | choice_proofs.stet, similarity.stet |
+| A row is struck exactly when the buyer has struck that listing out for that car. | appraisals.stet |
+| Striking out or restoring changes no other strike, and no other car's estimate. | strikes.stet, choice_proofs.stet |
+| It gives the price that was foretold, or no verdict if that was foretold, unless another tab changes something in between. | choice_proofs.stet, words.stet |
+| The price "before you struck out" is right, and "Restore all" brings it back. | choice_proofs.stet, words.stet |
+| Either reason leaves a listing out, and nothing else does. Changing one remark or one single listing leaves the others alone. | left_out.stet |
+| A left-out listing is among no car's comparisons, and sways no estimate. With nothing left out, the whole market is used. | appraisals.stet, fairness.stet |
+| A car's "Left out" list has exactly the listings that are passed over, in order. If it's empty, leaving out hasn't changed that car's comparisons. This too needs the ids to differ. | passing_over.stet, passing_over_proofs.stet, appraisals.stet |
+| Only a car with too few comparisons can look further, and every such car can. For any other, the choice changes nothing. | choice_proofs.stet |
+| Looking further adds exactly the rows that it should, and only those count as "Further away". It keeps every row that the car had, with its place, its sums and its strike. | similarity.stet, appraisals.stet, choice_proofs.stet |
+| Looking further, or stopping, changes no other car's choice or estimate. Until a buyer looks further, and once they stop, the estimate comes from step 1's comparisons alone. | choice_proofs.stet, looked_further.stet, similarity.stet |
 
 ## What's only tested
 
-- Page tests read back the cards, pages, counts, sums and charts, and compare them with figures
-  worked out separately from the raw listings. They also try reloads, two tabs, full or unreadable
-  storage, edited addresses, narrow screens and random presses.
-- All 2,000 estimates, and those of generated markets, are compared with a plain version of the
-  method in plain_method.tests. With listings left out, so are three models' estimates and listings
-  passed over, and those of generated markets. All three are compared while looking further too.
-- The counts in "you left out N", the price "With nothing left out or struck out" and the reasons'
-  wording are read back. So is where the focus goes when a row is removed, and that a double click
-  acts once, on a laptop and at 320 pixels.
-- The warning of a rough estimate, "you looked further" and "Nothing further was found." are read
-  back, and so is the choice after Reset, "Restore all" and "Bring all back".
-- Plots of six and of twelve comparisons are read back, and each dot of a crowded one is pressed, on
-  a laptop and on a phone 320 pixels wide. plot_layout.tests checks all 2,000 layouts, by mileage
-  and by year, with nothing left out, with Customized and with all six remarks, and each again
-  where the car can look further. Dots may overlap, but in those none covers another's middle or is
-  nudged over 32 pixels.
-  Those are pixels at the usual size of text, and test/text_size.py tries four other sizes.
-- A chart's labels are measured in Chromium, for a sample of cars, searches and widths. A row's five
-  sums are measured at seven widths, from 320 pixels up.
-- On a car's screen, a strike moves neither the plot nor the rows, apart from the known limit above.
-  The control that has the focus is in view, and the foretold price is for the car that the pointer
-  or the keyboard came to last.
-- Clicks among the chart's dots open the callout's car, at five densities. test/double_press.py tries
-  each way to open a car, by mouse and by finger, and aims a second half at each kind of control.
-- Swipes that begin on each slider, straight or slanting, leave the search alone. The fingers are
-  Chromium's emulated ones, and no real phone was tried.
-- test/callouts.py measures every dot's callout at 320 and 390 pixels, and a sample in wider windows.
-- test/forced_colors.py measures the contrast of the marks and the words, in pictures of Chromium's
-  light and dark high-contrast themes.
-- test/crash.py kills the browser three seconds after each kind of press, and finds the change kept.
+Every other rule is only tested, on the cases that the tests try. This is what they give you.
+
+- **The screens show the right answers.** They use the whole market with the buyer's own filters and
+  choices, and each button acts on the right car. Their amounts, verdicts and wording match figures
+  that were worked out separately. All 2,000 estimates match a second, plain version of the method.
+- **The buyer's choices are kept.** They outlast a reload, and a browser that's killed three seconds
+  later. Two tabs don't lose each other's, and the page works when storage is full or unreadable.
+  It's also only tested that "Bring all back" clears everything that's left out, and that the other
+  choices never change a saved strike.
+- **The page fits, and can be read.** That's measured on sample screens from 320 pixels up, at five
+  sizes of text and in both high-contrast themes. On all 2,000 plots, no dot covers another's middle
+  or is nudged over 32 pixels, at the usual size of text. That's tried with nothing left out, with
+  "Customized" ticked and with all six remarks, and again while looking further.
+- **Presses, swipes and the focus follow their rules,** by mouse, finger and keyboard. The fingers
+  and the themes are Chromium's emulated ones, and no real phone was tried.
 
 ## The code
 
-In site/src, the rules are in the files above, which have no vars or views. made_up.stet makes the
-listings from a fixed seed. A change there changes the tests' figures, and which cars people's saved
-strikes and other choices name. market.stet has the shared state, and app.stet frames the two
-screens, search_screen.stet and car_screen.stet. A view's styles and tests are beside it.
-double_clicks.stet is the only file that uses the browser's own API, to hear a press before the
-control under it does.
+The code is in site/src, and a file's styles and tests are beside it.
+
+| To find | Look in |
+|-|-|
+| the listings | made_up.stet, which makes them from a fixed seed |
+| how an estimate is made | appraisals.stet, which calls selection.stet to pick the comparisons and comparisons.stet to adjust them |
+| what the buyer has chosen | choices.stet, and market.stet for where it's saved |
+| the screens | search_screen.stet and car_screen.stet, inside app.stet's frame |
+| how presses are handled | double_clicks.stet, row_focus.stet and finger.stet |
+
+A change to made_up.stet changes the tests' figures, and which cars people's saved choices name.
+The rules' files have no vars or views, and only double_clicks.stet uses the browser's own API.
+
+Spec functions, the numbers spelled out in claims, and plain_method.tests repeat the rules on
+purpose. Keep them apart from the code that they check, so that one slip can't change both.
 
 The page uses Stet's look, icons, dialog and sheet, data table and pagination. It leaves these parts:
 
-- **range_slider**, since each filter is only a ceiling, and needs one thumb.
-- **combobox**, since 15 models fit in a plain select.
-- **tooltips** and **zoomable** on the charts. The overview's dots are paths, with no element to hang
-  a tooltip on, and the filters already rescale it.
-- **tabs** for the plot's axis, which rearranges one picture, so it's the look's segmented control.
-- **toasts**, since a strike is undone by the button that made it, and a comparison that's left out
-  is listed under the table, with "Bring back".
-- **data_table** for the results, which are picture cards in a proved order. The comparisons do use
-  it, but with our own layout on a phone, where its cards were too tall.
+- **range_slider** isn't used, since each filter is only a ceiling, and needs one thumb.
+- **combobox** isn't needed, since 15 models fit in a plain select.
+- **tooltips** and **zoomable** don't suit the charts. The search's dots are paths, with no element
+  to hang a tooltip on, and the filters already rescale it.
+- **tabs** would be wrong for the plot's axis, which rearranges one picture. That's the look's
+  segmented control.
+- **toasts** aren't needed, since a strike is undone by the button that made it, and a comparison
+  that's left out is listed under the table, with "Bring back".
+- **data_table** isn't used for the results, which are picture cards in a proved order. The
+  comparisons do use it, but with our own layout on a phone, where its cards were too tall.

@@ -1,5 +1,5 @@
 import test_tabs { css, open_tab }
-import ./helpers { open_further, open_without }
+import ./helpers { open_further, open_without, verdict }
 
 with test_tabs
 
@@ -119,4 +119,19 @@ test "the tab's title names the screen" {
     ("/cars/9999", "Not found · Used Cars Fairly Priced"),
   )
   expect open_tab(address).title() == title
+}
+
+test "the example in README.md runs as shown" {
+  tab = open_tab("/")
+  expect tab.is_visible("2,000 cars")
+  tab.type("Model", "pip")
+  expect tab.texts(css(".car:first-child :is(h3, .asking)")) == ["2021 Arlo Pip", "$7,300"]
+  tab.click(css(".car:first-child a"))
+  expect verdict(tab) == ["$9,694", "Great price", "$2,394 (25%) below the usual price"]
+  expect tab.count(css("td .adjusted")) == 12
+  expect tab.has_text(css(".about"), "Base") and tab.has_text(css("tr:nth-child(9)"), "Premium")
+  tab.click("Strike out car 9")
+  expect tab.texts(css("#usual, #basis")) == ["$9,639", "$9,694 before you struck out 1"]
+  tab.click("Restore all")
+  expect verdict(tab)[0] == "$9,694"
 }
