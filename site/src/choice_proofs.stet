@@ -117,6 +117,8 @@ pub fn only_too_few_look_further(car: Car, market: [Car], choices: Choices) -> B
 
 // The choices after a press on this car's "Look further" or "Stop looking further".
 fn with_looking(take choices: Choices, car: Car, looks_further: Bool) -> Choices {
+  claim result.looked_further.has(car.id) == looks_further
+
   choices.looked_further.set(car.id, looks_further)
   choices
 }
