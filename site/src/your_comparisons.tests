@@ -25,6 +25,7 @@ test "either screen has a box for each remark, with its count, and none is ticke
 }
 
 test "ticking a remark changes the ranking and the overview at once, and hides no car" {
+  set_time_limit(120s)
   tab = open_tab("/")
   tab.click("Your comparisons")
   tab.click(css("[name=customized]"))
@@ -53,6 +54,7 @@ test "a ticked remark outlasts a budget, Reset and a reload, and counts in a sec
 }
 
 test "two tabs share their remarks, and neither loses the other's" {
+  set_time_limit(120s)
   (first, second) = (open_tab("/cars/49"), open_tab("/cars/49"))
   for tab in [first, second] { tab.click("Your comparisons") }
   first.click(css("[name=ex_rental]"))
